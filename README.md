@@ -1,0 +1,3 @@
+# Chaos Or Noise
+
+A command that tests whether an irregular signal has deterministic structure. SPEC.md describes it.

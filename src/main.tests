@@ -1,0 +1,31 @@
+// These tests run the real main on a simulated machine.
+import server/scenarios { CommandResult, run_command }
+
+fn with_tool(scene: fn()) { scenarios.run(main, autostart: false, files: [], scene) }
+
+fn refusal(exit_code: u8, message: Str) -> CommandResult {
+  CommandResult { exit_code, stderr: "chaos-or-noise: {message}\n" }
+}
+
+test "the samples are counted" with scenarios {
+  with_tool(() => {
+    expect run_command("", input: "1\n2\n") == CommandResult { stdout: "Samples      2\n" }
+  })
+}
+
+test "input that can't be analyzed exits with 1" with scenarios {
+  with_tool(() => {
+    expect run_command("", input: "") == refusal(1, "the input has no samples")
+    expect run_command("-", input: "4\n4\n")
+      == refusal(1, "all the samples are the same, so there's nothing to analyze")
+    expect run_command("--column 2 --skip 1", input: "t,v\n0,1\n1,nan\n")
+      == refusal(1, "line 3: expected a finite number (if this is a header, use --skip)")
+  })
+}
+
+test "a missing file or a wrong option exits with 2" with scenarios {
+  with_tool(() => {
+    expect run_command("x") == refusal(2, "\"x\": no such file or folder")
+    expect run_command("--column 0").exit_code == 2
+  })
+}

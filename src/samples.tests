@@ -1,0 +1,32 @@
+test "comments, outer blank lines, a byte-order mark and CR LF are accepted" {
+  expect parse("\u{feff}# volts\r\n\r\n 1.5\r\n# note\r\n-2e3\r\n\r\n", Layout {}) == [1.5, -2000.0]
+}
+
+test "a column is chosen, after a header" {
+  gap = each(",", ", ", ";", "\t", "   ")
+  text = "time{gap}volts\n0{gap}7\n1{gap}8"
+  expect parse(text, Layout { column: 2, skip: 1 }) == [7.0, 8.0]
+}
+
+test "a damaged sample is refused with its line" {
+  text = "1\n{each("nan", "inf", "1e999", "volts", "1.2.3")}\n3"
+  expect parse(text, Layout {}) fails BadLine { number: 2, problem: :not_a_number }
+}
+
+test "a missing sample is refused" {
+  second = Layout { column: 2 }
+  expect parse("1\n\n\n2", Layout {}) fails BadLine { number: 2, problem: :gap }
+  expect parse("0,1,5\n1,,5", second) fails BadLine { number: 2, problem: :not_a_number }
+  expect parse("0 1 5\n1 5", second) fails BadLine { number: 2, problem: :ragged }
+}
+
+test "a column is never guessed" {
+  expect parse("0 1", Layout {}) fails BadLine { number: 1, problem: :several_columns }
+  expect parse("0 1", Layout { column: 3 }) fails BadLine { number: 1, problem: :no_such_column }
+  expect parse("0,1;2,5", Layout { column: 2 }) fails BadLine { number: 1, problem: :not_a_number }
+}
+
+test "finite samples read back exactly" (written: List<F64>) {
+  finite = written.filter(sample => sample.is_finite())
+  expect parse(finite.map(sample => "{sample}").join("\n"), Layout {}) == finite
+}
