@@ -1,0 +1,58 @@
+// Signals whose dynamics are known, for the other tests.
+import random
+import ./series { Series }
+
+pub fn series_of(values: [F64]) -> Series {
+  Series(values) catch _ { panic("a test signal varies") }
+}
+
+pub fn as_input(values: [F64]) -> Text { values.map(value => "{value}\n").join("") }
+
+pub fn sine(length: Size, period: F64) -> List<F64> {
+  List.filled_by(length, time => (6.283185307179586 * F64(time) / period).sin())
+}
+
+// Each value is `memory` times the one before it, plus a Gaussian kick.
+pub fn noise(length: Size, memory: F64, seed: Int) -> List<F64> {
+  var rng = random.new(seed), value = 0.0
+  after_settling(length, () => {
+    value = memory * value + rng.normal()
+    value
+  })
+}
+
+// Its exponent is 0.419 per step, and it needs two dimensions.
+pub fn henon(length: Size) -> List<F64> {
+  var x = 0.1, y = 0.1
+  after_settling(length, () => {
+    (x, y) = (1.0 - 1.4 * x * x + y, 0.3 * x)
+    x
+  })
+}
+
+// Its exponent is ln 2 per step, and it needs one dimension.
+pub fn logistic(length: Size) -> List<F64> {
+  var x = 0.1234
+  after_settling(length, () => {
+    x = 4.0 * x * (1.0 - x)
+    x
+  })
+}
+
+// The Lorenz system's x, every 0.02 time units. It needs three dimensions.
+pub fn lorenz(length: Size) -> List<F64> {
+  var x = 1.0, y = 1.0, z = 20.0
+  after_settling(length, () => {
+    for _ in 0..20 {
+      (dx, dy, dz) = (10.0 * (y - x), x * (28.0 - z) - y, x * y - 8.0 / 3.0 * z)
+      (x, y, z) = (x + 0.001 * dx, y + 0.001 * dy, z + 0.001 * dz)
+    }
+
+    x
+  })
+}
+
+fn after_settling(length: Size, next: fn() -> F64) -> List<F64> {
+  for _ in 0..500 { _ = next() }
+  List.filled_by(length, _ => next())
+}
