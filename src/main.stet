@@ -2,27 +2,35 @@
 import cli
 import io
 import system
+import ./analysis { Count, CountOrZero, Settings }
+import ./neighbors
+import ./report
 import ./samples
 import ./series { Series }
-
-// The upper limit only keeps products of these numbers from overflowing.
-type Count = Int where 1 <= it <= 1_000_000_000
-type CountOrZero = Int where 0 <= it <= 1_000_000_000
 
 // Tests whether an evenly sampled signal has deterministic structure.
 data Options {
   file: cli.FileOrDash?,  // one sample on each line (default: standard input)
-  column: Count?,         // which column holds the signal, counting from 1
+  column: Count?,  // which column holds the signal, counting from 1
   skip: CountOrZero = 0,  // how many header lines to skip
+  delay: Count?,  // samples between a point's coordinates (default: by mutual information)
+  dimension: Count?,  // coordinates in a point (default: by false neighbors)
+  max_dimension: Count = 10,  // the highest dimension to try
+  window: CountOrZero?,  // neighbors are more than N samples apart (default: from the signal)
 }
 
 Options is cli.Cli { file as "FILE" }
+
+fn Options.settings(self) -> Settings {
+  Settings { delay: @delay, dimension: @dimension, max_dimension: @max_dimension, window: @window }
+}
 
 fn run(options: Options) {
   input = io.reader_or_stdin(options.file?.path()).read_all()
   layout = samples.Layout { column: options.column, skip: options.skip }
   signal = Series(samples.parse(input, layout))
-  io.write_stdout("Samples      {signal.values.size}\n")
+  found = analysis.analyze(signal, options.settings())
+  io.write_stdout(report.text(found))
 }
 
 fn report_error(exit_code: u8, message: Str) -> u8 {
@@ -35,6 +43,7 @@ fn main() -> u8 {
     return match failure {
       samples.BadLine(line) => report_error(1, "line {line.number}: {line.problem.message}")
       series.Unusable(reason) => report_error(1, reason.message)
+      neighbors.TooShort(shortage) => report_error(1, shortage.message())
       io.Error(reason) => report_error(2, "{reason}")
     }
   }

@@ -1,5 +1,6 @@
 // These tests run the real main on a simulated machine.
 import server/scenarios { CommandResult, run_command }
+import ./signals
 
 fn with_tool(scene: fn()) { scenarios.run(main, autostart: false, files: [], scene) }
 
@@ -7,9 +8,35 @@ fn refusal(exit_code: u8, message: Str) -> CommandResult {
   CommandResult { exit_code, stderr: "chaos-or-noise: {message}\n" }
 }
 
-test "the samples are counted" with scenarios {
+fn henon_report(arguments: Str) -> Text {
+  result = run_command(arguments, input: signals.as_input(signals.henon(500)))
+  expect (result.exit_code, result.stderr) == (0, "")
+  result.stdout
+}
+
+test "the report says how the delay and the dimension were chosen" with scenarios {
   with_tool(() => {
-    expect run_command("", input: "1\n2\n") == CommandResult { stdout: "Samples      2\n" }
+    expect henon_report("").starts_with("""
+      Samples     500
+      Delay       1 sample (decorrelation time, as mutual information has no clear minimum)
+      Window      neighbors are more than 4 samples apart
+      Dimension   2 (first with at most 1% false neighbors)
+      """)
+    expect henon_report("--delay 2 --dimension 3 --window 9").starts_with("""
+      Samples     500
+      Delay       2 samples (given)
+      Window      neighbors are more than 9 samples apart
+      Dimension   3 (given)
+      """)
+    expect henon_report("--max-dimension 1").contains("Dimension   1 (a best guess")
+  })
+}
+
+test "the window is never shrunk to fit a short series" with scenarios {
+  with_tool(() => {
+    result = run_command("--window 250", input: signals.as_input(signals.henon(500)))
+    expect (result.exit_code, result.stdout) == (1, "")
+    expect result.stderr.contains("500 of the 503 needed")
   })
 }
 

@@ -23,6 +23,11 @@ pub fn Embedding.squared_distance(self, values: [F64], first: Int, second: Int) 
 pub data Neighbor { time: Int, squared_distance: F64 }
 pub data TooShort { samples: Int, needed: Int }
 
+pub fn TooShort.message(self) -> Text {
+  "too few samples to find neighbors that are far enough apart in time: {@samples} of the "
+    + "{@needed} needed (record for longer, remove any drift, or try a smaller --window or --delay)"
+}
+
 // A k-d tree. Each range of `times` that's longer than a leaf is split at its middle, by the plane
 // that's stored at that position of `planes`.
 pub type Index {

@@ -18,9 +18,9 @@ expect_text() {
   grep -qF -- "$2" "$1" || { echo "expected '$2' in $1, but got: $(cat "$1")"; exit 1; }
 }
 
-printf '1\n2\n' > in
+awk 'BEGIN { x = 0.1234; for (i = 0; i < 2000; i++) { x = 4 * x * (1 - x); printf "%.17g\n", x } }' > in
 expect_exit 0 "$PROGRAM" in
-expect_text out 'Samples      2'
+expect_text out 'Dimension   1 '
 
 expect_exit 2 "$PROGRAM" missing
 expect_text err 'no such file or folder'

@@ -1,0 +1,35 @@
+import ./signals
+
+fn choice_for(samples: [F64], delay: Int) -> (Int, Basis) {
+  choice = choose(signals.series_of(samples), delay, 4 * delay, 6) catch _ { panic("too short") }
+  (choice.coordinates, choice.basis)
+}
+
+test "known systems get their known dimensions" {
+  expect choice_for(signals.logistic(600), 1) == (1, :few_false_neighbors)
+  expect choice_for(signals.henon(600), 1) == (2, :few_false_neighbors)
+  expect choice_for(signals.lorenz(3000), 8) == (3, :few_false_neighbors)
+}
+
+test "rounding to eight bits doesn't make neighbors false" {
+  rounded = signals.henon(2000).map(x => (x * 100.0).round())
+  expect choice_for(rounded, 1) == (2, :few_false_neighbors)
+}
+
+test "noise keeps its false neighbors in every dimension" {
+  expect choice_for(signals.noise(600, 0.0, 1), 1).1 == :fewest_false_neighbors
+}
+
+test "only the dimensions that the series has room for are tried" {
+  signal = signals.series_of(signals.noise(100, 0.0, 1))
+  expect choose(signal, 10, 1, 10).curve.size == 3
+  expect choose(signal, 1, 48, 10).curve.size == 2
+  expect choose(signal, 1, 49, 10) fails TooShort { samples: 100, needed: 101 }
+}
+
+test is_false {
+  0.01, 0.09, 0.001 => false
+  0.01, 0.11, 0.001 => true
+  0.0, 0.09, 0.01   => false
+  1.5, 1.5, 0.001   => true
+}
