@@ -16,6 +16,11 @@ test "rounding to eight bits doesn't make neighbors false" {
   expect choice_for(rounded, 1) == (2, :few_false_neighbors)
 }
 
+test "nor does floating-point error in a signal that repeats exactly" {
+  (coordinates, basis) = choice_for(signals.sine(1000, 40.0), 10)
+  expect coordinates <= 2 and basis == :few_false_neighbors
+}
+
 test "noise keeps its false neighbors in every dimension" {
   expect choice_for(signals.noise(600, 0.0, 1), 1).1 == :fewest_false_neighbors
 }

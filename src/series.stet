@@ -14,13 +14,16 @@ pub table Unusable | message: Str {
 // A signal with only a few levels, such as a switch, has steps that are real and not rounding.
 const coarsest_resolution = 0.05
 
+// Smaller differences are left over from floating-point arithmetic.
+const finest_resolution = 1e-9
+
 // The samples have to be finite.
 pub fn Series.new(samples: [F64]) -> Series {
   if samples.is_empty() { fail Unusable.empty }
   if samples.all(sample => sample == samples[0]) { fail Unusable.constant }
 
   values = standardized(samples)
-  Series { resolution: min(smallest_step(values), coarsest_resolution), values }
+  Series { resolution: smallest_step(values).clamp(finest_resolution, coarsest_resolution), values }
 }
 
 fn standardized(samples: [F64]) -> List<F64> {
