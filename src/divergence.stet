@@ -1,0 +1,48 @@
+// Follows each point and its nearest neighbor, to see how fast they separate (Rosenstein, Collins
+// and De Luca).
+
+import parallel
+import random
+import ./neighbors { Embedding, Index }
+import ./series { Series }
+
+// Levels are means of the natural logarithm of a distance, in standard deviations.
+pub data Curve {
+  stride: Int,  // `levels[i]` is reached after `i * stride` samples.
+  levels: List<F64>,
+  unrelated_level: F64,  // Points that have nothing to do with each other are this far apart.
+}
+
+const max_intervals = 400
+
+// Follows the pairs for up to `steps` samples. The same pairs make up every level, so that the
+// curve can't bend just because some of them have run off the end of the series.
+pub fn follow(signal: Series, embedding: Embedding, steps: Int) -> Curve {
+  require steps >= 1
+
+  index = Index(signal.values, embedding, steps, 1)
+  count = index.point_count()
+  partners = parallel.filled_by(count, time => index.nearest(time)[0].time)
+  stride = steps.ceil_div(max_intervals)
+  levels =
+    parallel.filled_by(steps / stride + 1, i => level(signal, embedding, partners, i * stride))
+  Curve { stride, levels, unrelated_level: level(signal, embedding, shuffled_times(count), 0) }
+}
+
+fn shuffled_times(count: Size) -> List<Int> {
+  var times = List.filled_by(count, time => time), rng = random.new(0)
+  rng.shuffle(edit times)
+  times
+}
+
+// Points that were rounded to one place are taken to be one step of the resolution apart.
+fn level(signal: Series, embedding: Embedding, partners: [Int], elapsed: Int) -> F64 {
+  least = signal.resolution * signal.resolution
+  var sum = 0.0
+  for time, partner in partners {
+    squared = embedding.squared_distance(signal.values, time + elapsed, partner + elapsed)
+    sum += max(squared, least).ln() / 2.0
+  }
+
+  sum / F64(partners.size)
+}
