@@ -1,6 +1,9 @@
 // Runs the stages in order, and fills in whatever the user didn't choose.
 import ./delay
 import ./dimension
+import ./divergence { Curve }
+import ./exponent { Criteria, Estimate }
+import ./neighbors { Embedding }
 import ./series { Series }
 
 // The upper limit only keeps products of these numbers from overflowing.
@@ -13,11 +16,27 @@ pub data Settings {
   dimension: Count? = none,
   max_dimension: Count = 10,
   window: CountOrZero? = none,
+  steps: Count? = none,
+  min_stretch: Count? = none,
 }
 
-pub data Analysis { samples: Int, delay: delay.Choice, window: Int, dimension: dimension.Choice }
+pub data Analysis {
+  samples: Int,
+  delay: delay.Choice,
+  window: Int,
+  dimension: dimension.Choice,
+  divergence: Curve,
+  criteria: Criteria,
+  estimate: Estimate,
+}
 
 pub fn analyze(signal: Series, settings: Settings) -> Analysis {
+  claim if succeeds and result.estimate is :fitted(stretch) {
+    exponent.is_long_and_straight(stretch, result.divergence, result.criteria)
+  }
+
+  claim if succeeds and settings.min_stretch is some(asked) { result.criteria.min_length == asked }
+
   decorrelation = delay.decorrelation_time(signal.values)
   delay_choice = match settings.delay {
     some(samples) => delay.Choice { samples, basis: :given }
@@ -30,5 +49,26 @@ pub fn analyze(signal: Series, settings: Settings) -> Analysis {
     none => dimension.choose(signal, delay_choice.samples, window, settings.max_dimension)
   }
 
-  Analysis { samples: signal.values.size, delay: delay_choice, window, dimension: dimension_choice }
+  embedding = Embedding {
+    delay: delay_choice.samples,
+    dimension: dimension_choice.coordinates,
+    window,
+  }
+
+  steps: Int = settings.steps else min(100 * embedding.delay, signal.values.size.ceil_div(5))
+  curve = divergence.follow(signal, embedding, steps)
+  criteria = Criteria {
+    earliest: embedding.span() + 1,
+    min_length: settings.min_stretch else (4 * embedding.delay),
+  }
+
+  Analysis {
+    samples: signal.values.size,
+    delay: delay_choice,
+    window,
+    dimension: dimension_choice,
+    divergence: curve,
+    criteria,
+    estimate: exponent.estimate(curve, criteria),
+  }
 }

@@ -8,21 +8,33 @@ import ./report
 import ./samples
 import ./series { Series }
 
+type Interval = F64 where 1e-100 <= it <= 1e100, "must be from 1e-100 to 1e100"
+
 // Tests whether an evenly sampled signal has deterministic structure.
 data Options {
   file: cli.FileOrDash?,  // one sample on each line (default: standard input)
   column: Count?,  // which column holds the signal, counting from 1
   skip: CountOrZero = 0,  // how many header lines to skip
+  interval: Interval?,  // the time between samples, to give the exponent per unit of time
   delay: Count?,  // samples between a point's coordinates (default: by mutual information)
   dimension: Count?,  // coordinates in a point (default: by false neighbors)
   max_dimension: Count = 10,  // the highest dimension to try
   window: CountOrZero?,  // neighbors are more than N samples apart (default: from the signal)
+  steps: Count?,  // follow neighbors for N samples (default: up to 100 delays)
+  min_stretch: Count?,  // the fewest samples in a straight stretch (default: 4 delays)
 }
 
 Options is cli.Cli { file as "FILE" }
 
 fn Options.settings(self) -> Settings {
-  Settings { delay: @delay, dimension: @dimension, max_dimension: @max_dimension, window: @window }
+  Settings {
+    delay: @delay,
+    dimension: @dimension,
+    max_dimension: @max_dimension,
+    window: @window,
+    steps: @steps,
+    min_stretch: @min_stretch,
+  }
 }
 
 fn run(options: Options) {
@@ -30,7 +42,7 @@ fn run(options: Options) {
   layout = samples.Layout { column: options.column, skip: options.skip }
   signal = Series(samples.parse(input, layout))
   found = analysis.analyze(signal, options.settings())
-  io.write_stdout(report.text(found))
+  io.write_stdout(report.text(found, options.interval))
 }
 
 fn report_error(exit_code: u8, message: Str) -> u8 {

@@ -32,6 +32,16 @@ test "the report says how the delay and the dimension were chosen" with scenario
   })
 }
 
+test "an exponent is given only if the stretch is as long as was asked" with scenarios {
+  with_tool(() => {
+    expect henon_report("--interval 0.5")
+      .contains("per unit of time\n            straight from 2 to")
+    expect henon_report("--min-stretch 20")
+      .contains("Exponent    none, as no straight, rising stretch lasts 20 samples or more\n")
+    expect henon_report("--steps 5").contains("weren't followed for long enough")
+  })
+}
+
 test "the window is never shrunk to fit a short series" with scenarios {
   with_tool(() => {
     result = run_command("--window 250", input: signals.as_input(signals.henon(500)))
@@ -54,5 +64,6 @@ test "a missing file or a wrong option exits with 2" with scenarios {
   with_tool(() => {
     expect run_command("x") == refusal(2, "\"x\": no such file or folder")
     expect run_command("--column 0").exit_code == 2
+    expect run_command("--interval 0").exit_code == 2
   })
 }

@@ -1,14 +1,18 @@
 // Words an analysis for a person to read.
+import printf
 import ./analysis { Analysis }
 import ./delay
 import ./dimension
+import ./exponent
 
-pub fn text(found: Analysis) -> Text {
+// `interval` is the time between samples, if the user gave it.
+pub fn text(found: Analysis, interval: F64?) -> Text {
   [
     entry("Samples", ["{found.samples}"]),
     entry("Delay", ["{samples(found.delay.samples)} ({delay_reason(found.delay.basis)})"]),
     entry("Window", ["neighbors are more than {samples(found.window)} apart"]),
     entry("Dimension", dimension_lines(found.dimension)),
+    entry("Exponent", exponent_lines(found, interval)),
   ].join("")
 }
 
@@ -44,3 +48,35 @@ fn dimension_lines(choice: dimension.Choice) -> List<Text> {
 
   lines
 }
+
+fn exponent_lines(found: Analysis, interval: F64?) -> List<Text> {
+  match found.estimate {
+    :withheld(reason) => [
+      "none, as no straight, rising stretch lasts {samples(found.criteria.min_length)} or more",
+      "({withholding_reason(reason)})",
+    ]
+    :fitted(stretch) => {
+      rate = stretch.exponent_per_sample(found.divergence)
+      var rates = "{three_digits(rate)} per sample"
+      if interval is some(time) {
+        rates.add(", or {three_digits(rate / time)} per unit of time")
+      }
+
+      stride = found.divergence.stride
+      [
+        rates,
+        "straight from {stretch.first * stride} to {stretch.last * stride} samples, "
+          + "where distances grow {stretch.rise().exp().to_fixed(1)} times",
+      ]
+    }
+  }
+}
+
+table withholding_reason(reason: exponent.Reason) -> Str {
+  :curve_too_short     => "neighbors weren't followed for long enough: see --steps"
+  :scattered_at_once   => "neighbors scatter at once, as they do in noise"
+  :no_separation       => "neighbors hardly separate, as in regular motion"
+  :no_straight_stretch => "neighbors separate, but not for long at a steady rate"
+}
+
+fn three_digits(number: F64) -> Text { printf.format_double(number, 'g', 3) }

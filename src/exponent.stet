@@ -1,0 +1,103 @@
+// Finds the straight stretch of a divergence curve. Its slope is the largest Lyapunov exponent.
+import ./divergence { Curve }
+
+// These are in samples.
+pub data Criteria {
+  earliest: Int,  // Before this, a pair still holds samples that it was matched on.
+  min_length: Int,
+}
+
+// The least-squares line through the curve's levels from `first` to `last`, including both.
+pub data Stretch { first: Int, last: Int, start_level: F64, slope: F64 }
+
+pub type Estimate = fitted(Stretch) | withheld(Reason)
+pub type Reason = curve_too_short | scattered_at_once | no_separation | no_straight_stretch
+
+const min_points = 5
+const min_rise = 1.0  // The distance has to grow by a factor of e.
+const max_deviation = 0.1
+const max_deviation_per_rise = 0.05
+
+// Every curve bends as it nears the level of unrelated points, which would lower the slope.
+const headroom = 1.0
+
+pub fn Stretch.level_at(self, position: Int) -> F64 {
+  @start_level + @slope * F64(position - @first)
+}
+
+pub fn Stretch.rise(self) -> F64 { @slope * F64(@last - @first) }
+pub fn Stretch.exponent_per_sample(self, curve: Curve) -> F64 { @slope / F64(curve.stride) }
+
+// This is README.md's definition, with its own numbers, so that it doesn't change with the code's.
+pub spec fn is_long_and_straight(stretch: Stretch, curve: Curve, criteria: Criteria) -> Bool {
+  rise = stretch.slope * F64(stretch.last - stretch.first)
+  0 <= stretch.first
+    and stretch.first + 4 <= stretch.last < curve.levels.size
+    and stretch.first * curve.stride >= criteria.earliest
+    and (stretch.last - stretch.first) * curve.stride >= criteria.min_length
+    and 2 * stretch.last >= 5 * stretch.first
+    and rise >= 1.0
+    and every i in stretch.first..=stretch.last {
+      deviation =
+        (curve.levels[i] - (stretch.start_level + stretch.slope * F64(i - stretch.first))).abs()
+      deviation <= 0.1
+        and deviation <= 0.05 * rise
+        and curve.levels[i] <= curve.unrelated_level - 1.0
+    }
+}
+
+// Takes the longest stretch that qualifies, and the earliest of those.
+pub fn estimate(curve: Curve, criteria: Criteria) -> Estimate {
+  require curve.stride >= 1, criteria.earliest >= 0
+
+  claim if result is :fitted(stretch) { is_long_and_straight(stretch, curve, criteria) }
+
+  start = criteria.earliest.ceil_div(curve.stride)
+  shortest = max(criteria.min_length.ceil_div(curve.stride), min_points - 1)
+  if start + shortest >= curve.levels.size { return :withheld(:curve_too_short) }
+
+  for length in reverse shortest..curve.levels.size - start {
+    for first in start..curve.levels.size - length {
+      if not rules_out_power_law(first, first + length) { break }
+      stretch = fit(curve.levels, first, first + length)
+      if is_straight_rise(stretch, curve) { return :fitted(stretch) }
+    }
+  }
+
+  :withheld(diagnose(curve.levels[start..], curve.unrelated_level))
+}
+
+// Unless the elapsed time grows 2.5 times along a stretch, even a power of time can look straight.
+fn rules_out_power_law(first: Int, last: Int) -> Bool { 2 * last >= 5 * first }
+
+fn fit(levels: [F64], first: Int, last: Int) -> Stretch {
+  middle = F64(last - first) / 2.0
+  var sum = 0.0, covariance = 0.0, variance = 0.0
+  for i, level in levels[first..=last] {
+    offset = F64(i) - middle
+    sum += level
+    covariance += offset * level
+    variance += offset * offset
+  }
+
+  slope = covariance / variance
+  Stretch { first, last, start_level: sum / F64(last - first + 1) - slope * middle, slope }
+}
+
+fn is_straight_rise(stretch: Stretch, curve: Curve) -> Bool {
+  if not (stretch.rise() >= min_rise) { return false }
+  for i in stretch.first..stretch.last + 1 {
+    deviation = (curve.levels[i] - stretch.level_at(i)).abs()
+    is_near_line =
+      deviation <= max_deviation and deviation <= max_deviation_per_rise * stretch.rise()
+    if not (is_near_line and curve.levels[i] <= curve.unrelated_level - headroom) { return false }
+  }
+
+  true
+}
+
+fn diagnose(levels: [F64], unrelated_level: F64) -> Reason {
+  if levels[0] > unrelated_level - headroom { return :scattered_at_once }
+  if levels.all(level => level < levels[0] + min_rise / 2.0) { return :no_separation }
+  :no_straight_stretch
+}

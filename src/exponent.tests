@@ -1,0 +1,47 @@
+const usual = Criteria { earliest: 0, min_length: 4 }
+
+fn curve_of(levels: [F64], stride: Int = 1) -> Curve {
+  Curve { stride, levels: copy levels, unrelated_level: 0.0 }
+}
+
+// This climbs by a half at each point, from -6 to the level of unrelated points.
+fn ramp(stride: Int = 1) -> Curve {
+  curve_of(List.filled_by(20, i => min(-6.0 + 0.5 * F64(i), 0.0)), stride)
+}
+
+test "the fit starts when it may, and stops short of the plateau" {
+  expect estimate(ramp(), Criteria { earliest: 2, min_length: 4 })
+    == :fitted(Stretch { first: 2, last: 10, start_level: -5.0, slope: 0.5 })
+}
+
+test "lengths and the exponent are in samples, even if the curve is thinned" {
+  curve = ramp(stride: 10)
+  :fitted(stretch) = estimate(curve, Criteria { earliest: 11, min_length: 80 }) else panic("no fit")
+  expect (stretch.first, stretch.last, stretch.exponent_per_sample(curve)) == (2, 10, 0.05)
+  expect estimate(curve, Criteria { earliest: 11, min_length: 81 })
+    == :withheld(:no_straight_stretch)
+}
+
+test "the longer of two straight stretches is taken" {
+  curve = curve_of([-16.0, -14.0, -12.0, -10.0, -8.0, -7.5, -7.0, -6.5, -6.0, -5.5, -5.0])
+  expect estimate(curve, usual)
+    == :fitted(Stretch { first: 4, last: 10, start_level: -8.0, slope: 0.5 })
+}
+
+test "four points aren't a stretch, whatever length is asked for" {
+  curve = curve_of([-8.0, -6.0, -4.0, -2.0, -2.0, -2.0])
+  expect estimate(curve, Criteria { earliest: 0, min_length: 1 }) == :withheld(:no_straight_stretch)
+}
+
+test "growth by a power of time, as in diffusion or drift, gives no exponent" {
+  power = each(0.5, 1.0, 2.0, 3.0)
+  curve = curve_of(List.filled_by(100, i => -16.0 + power * F64(i + 1).ln()))
+  expect estimate(curve, usual) == :withheld(:no_straight_stretch)
+}
+
+test "a curve with no exponent says why" {
+  expect estimate(curve_of([]), usual) == :withheld(:curve_too_short)
+  expect estimate(curve_of([-0.2; 9]), usual) == :withheld(:scattered_at_once)
+  expect estimate(curve_of([-5.0; 9]), usual) == :withheld(:no_separation)
+  expect estimate(curve_of([F64.nan(); 9]), usual) is :withheld(_)
+}
