@@ -4,6 +4,7 @@ import ./dimension
 import ./divergence { Curve }
 import ./exponent { Criteria, Estimate }
 import ./neighbors { Embedding }
+import ./ranking { Ranking }
 import ./series { Series }
 
 // The upper limit only keeps products of these numbers from overflowing.
@@ -18,6 +19,9 @@ pub data Settings {
   window: CountOrZero? = none,
   steps: Count? = none,
   min_stretch: Count? = none,
+  horizon: Count? = none,
+  imitations: Count = 99,
+  seed: Int = 1,
 }
 
 pub data Analysis {
@@ -28,6 +32,9 @@ pub data Analysis {
   divergence: Curve,
   criteria: Criteria,
   estimate: Estimate,
+  horizon: Int,
+  seed: Int,
+  ranking: Ranking,
 }
 
 pub fn analyze(signal: Series, settings: Settings) -> Analysis {
@@ -36,6 +43,7 @@ pub fn analyze(signal: Series, settings: Settings) -> Analysis {
   }
 
   claim if succeeds and settings.min_stretch is some(asked) { result.criteria.min_length == asked }
+  claim if succeeds { result.ranking.imitation_errors.size == settings.imitations }
 
   decorrelation = delay.decorrelation_time(signal.values)
   delay_choice = match settings.delay {
@@ -62,6 +70,9 @@ pub fn analyze(signal: Series, settings: Settings) -> Analysis {
     min_length: settings.min_stretch else (4 * embedding.delay),
   }
 
+  horizon: Int = settings.horizon else embedding.delay
+  plan = ranking.Plan { embedding, horizon, imitations: settings.imitations, seed: settings.seed }
+
   Analysis {
     samples: signal.values.size,
     delay: delay_choice,
@@ -70,5 +81,8 @@ pub fn analyze(signal: Series, settings: Settings) -> Analysis {
     divergence: curve,
     criteria,
     estimate: exponent.estimate(curve, criteria),
+    horizon,
+    seed: settings.seed,
+    ranking: ranking.rank(signal.values, plan),
   }
 }

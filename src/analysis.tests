@@ -1,7 +1,10 @@
 import ./signals
 
 fn exponent_of(samples: [F64]) -> F64? {
-  found = analyze(signals.series_of(samples), Settings {}) catch _ { panic("too short") }
+  found = analyze(signals.series_of(samples), Settings { imitations: 1 }) catch _ {
+    panic("too short")
+  }
+
   :fitted(stretch) = found.estimate else return none
   stretch.exponent_per_sample(found.divergence)
 }

@@ -22,6 +22,9 @@ data Options {
   window: CountOrZero?,  // neighbors are more than N samples apart (default: from the signal)
   steps: Count?,  // follow neighbors for N samples (default: up to 100 delays)
   min_stretch: Count?,  // the fewest samples in a straight stretch (default: 4 delays)
+  horizon: Count?,  // predict N samples ahead (default: the delay)
+  imitations: Count = 99,  // how many imitations to rank the signal among
+  seed: Int = 1,  // chooses the imitations
 }
 
 Options is cli.Cli { file as "FILE" }
@@ -34,6 +37,9 @@ fn Options.settings(self) -> Settings {
     window: @window,
     steps: @steps,
     min_stretch: @min_stretch,
+    horizon: @horizon,
+    imitations: @imitations,
+    seed: @seed,
   }
 }
 

@@ -8,8 +8,11 @@ fn refusal(exit_code: u8, message: Str) -> CommandResult {
   CommandResult { exit_code, stderr: "chaos-or-noise: {message}\n" }
 }
 
-fn henon_report(arguments: Str) -> Text {
-  result = run_command(arguments, input: signals.as_input(signals.henon(500)))
+fn henon_report(arguments: Str, imitations: Int = 1) -> Text {
+  result = run_command(
+    "{arguments} --imitations {imitations}".trim(),
+    input: signals.as_input(signals.henon(500)),
+  )
   expect (result.exit_code, result.stderr) == (0, "")
   result.stdout
 }
@@ -42,6 +45,15 @@ test "an exponent is given only if the stretch is as long as was asked" with sce
   })
 }
 
+test "the rank is among the requested imitations, and a run can be repeated" with scenarios {
+  with_tool(() => {
+    first = henon_report("--seed 5 --horizon 2", imitations: 7)
+    expect first.contains("Rank        1 of 8 (the signal and 7 imitations, seed 5), p = 0.125\n")
+    expect first.contains("2 samples ahead")
+    expect henon_report("--seed 5 --horizon 2", imitations: 7) == first
+  })
+}
+
 test "the window is never shrunk to fit a short series" with scenarios {
   with_tool(() => {
     result = run_command("--window 250", input: signals.as_input(signals.henon(500)))
@@ -64,6 +76,7 @@ test "a missing file or a wrong option exits with 2" with scenarios {
   with_tool(() => {
     expect run_command("x") == refusal(2, "\"x\": no such file or folder")
     expect run_command("--column 0").exit_code == 2
+    expect run_command("--imitations 0").exit_code == 2
     expect run_command("--interval 0").exit_code == 2
   })
 }

@@ -13,6 +13,8 @@ pub fn text(found: Analysis, interval: F64?) -> Text {
     entry("Window", ["neighbors are more than {samples(found.window)} apart"]),
     entry("Dimension", dimension_lines(found.dimension)),
     entry("Exponent", exponent_lines(found, interval)),
+    entry("Prediction", prediction_lines(found)),
+    entry("Rank", [rank_line(found)]),
   ].join("")
 }
 
@@ -77,6 +79,23 @@ table withholding_reason(reason: exponent.Reason) -> Str {
   :scattered_at_once   => "neighbors scatter at once, as they do in noise"
   :no_separation       => "neighbors hardly separate, as in regular motion"
   :no_straight_stretch => "neighbors separate, but not for long at a steady rate"
+}
+
+fn prediction_lines(found: Analysis) -> List<Text> {
+  ranking = found.ranking
+  errors = ranking.imitation_errors.sorted_by(error => error)
+  [
+    "error {three_digits(ranking.error)} standard deviations, {samples(found.horizon)} ahead, "
+      + "on samples {ranking.segment.start + 1} to {ranking.segment.start + ranking.segment.length}",
+    "imitations' errors are {three_digits(errors[0])} to {three_digits(errors[errors.size - 1])}",
+  ]
+}
+
+fn rank_line(found: Analysis) -> Text {
+  ranking = found.ranking
+  rivals = ranking.imitation_errors.size.with_noun("imitation", "imitations")
+  "{ranking.rank} of {ranking.places()} (the signal and {rivals}, seed {found.seed}), "
+    + "p = {three_digits(ranking.p_value())}"
 }
 
 fn three_digits(number: F64) -> Text { printf.format_double(number, 'g', 3) }
