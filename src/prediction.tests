@@ -14,6 +14,11 @@ test "for white noise, the mean of four other samples misses by the root of 1 + 
   expect error_of(signals.noise(2000, 0.0, 1), 2, 1).is_near(1.118, 0.04)
 }
 
+test "the same goes for coin tosses, whose points tie" {
+  tosses = signals.noise(2000, 0.0, each(1..=5)).map(x => x.sign())
+  expect error_of(tosses, 1, 1).is_near(1.118, 0.04)
+}
+
 test "a signal that repeats is predicted exactly" {
   expect error_of(signals.sine(200, 10.0), 2, 3) == 0.0
 }
