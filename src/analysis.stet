@@ -6,6 +6,7 @@ import ./exponent { Criteria, Estimate }
 import ./neighbors { Embedding }
 import ./ranking { Ranking }
 import ./series { Series }
+import ./verdict { Verdict }
 
 // The upper limit only keeps products of these numbers from overflowing.
 pub type Count = Int where 1 <= it <= 1_000_000_000
@@ -36,6 +37,8 @@ pub data Analysis {
   seed: Int,
   ranking: Ranking,
 }
+
+pub fn Analysis.verdict(self) -> Verdict { verdict.decide(@estimate, @ranking) }
 
 pub fn analyze(signal: Series, settings: Settings) -> Analysis {
   claim if succeeds and result.estimate is :fitted(stretch) {

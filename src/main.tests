@@ -54,6 +54,15 @@ test "the rank is among the requested imitations, and a run can be repeated" wit
   })
 }
 
+test "the verdict tells chaos from noise" with scenarios {
+  with_tool(() => {
+    expect henon_report("", imitations: 19).contains("Verdict     consistent with chaos\n")
+    expect henon_report("", imitations: 2).contains("Verdict     inconclusive\n")
+    noise = run_command("--imitations 19", input: signals.as_input(signals.noise(300, 0.5, 1)))
+    expect noise.stdout.contains("Verdict     no evidence of structure beyond the spectrum\n")
+  })
+}
+
 test "the window is never shrunk to fit a short series" with scenarios {
   with_tool(() => {
     result = run_command("--window 250", input: signals.as_input(signals.henon(500)))

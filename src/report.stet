@@ -4,6 +4,7 @@ import ./analysis { Analysis }
 import ./delay
 import ./dimension
 import ./exponent
+import ./verdict { Verdict }
 
 // `interval` is the time between samples, if the user gave it.
 pub fn text(found: Analysis, interval: F64?) -> Text {
@@ -15,6 +16,7 @@ pub fn text(found: Analysis, interval: F64?) -> Text {
     entry("Exponent", exponent_lines(found, interval)),
     entry("Prediction", prediction_lines(found)),
     entry("Rank", [rank_line(found)]),
+    entry("Verdict", [conclusion(found.verdict()), "({grounds(found.verdict())})"]),
   ].join("")
 }
 
@@ -96,6 +98,22 @@ fn rank_line(found: Analysis) -> Text {
   rivals = ranking.imitation_errors.size.with_noun("imitation", "imitations")
   "{ranking.rank} of {ranking.places()} (the signal and {rivals}, seed {found.seed}), "
     + "p = {three_digits(ranking.p_value())}"
+}
+
+table conclusion(reached: Verdict) -> Str {
+  :consistent_with_chaos      => "consistent with chaos"
+  :structure_without_exponent => "structure, but no evidence of chaos"
+  :exponent_without_structure => "inconclusive"
+  :no_evidence                => "no evidence of structure beyond the spectrum"
+  :too_few_imitations         => "inconclusive"
+}
+
+table grounds(reached: Verdict) -> Str {
+  :consistent_with_chaos      => "it beats its imitations, and nearby states diverge exponentially"
+  :structure_without_exponent => "it beats its imitations, but has no exponent"
+  :exponent_without_structure => "it doesn't clearly beat its imitations, so distrust the exponent"
+  :no_evidence                => "linear noise or a plain oscillation could rank as well"
+  :too_few_imitations         => "it takes 19 imitations or more to reach p = 0.05"
 }
 
 fn three_digits(number: F64) -> Text { printf.format_double(number, 'g', 3) }
