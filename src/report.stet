@@ -4,6 +4,7 @@ import ./analysis { Analysis }
 import ./delay
 import ./dimension
 import ./exponent
+import ./plot
 import ./verdict { Verdict }
 
 // `interval` is the time between samples, if the user gave it.
@@ -17,6 +18,7 @@ pub fn text(found: Analysis, interval: F64?) -> Text {
     entry("Prediction", prediction_lines(found)),
     entry("Rank", [rank_line(found)]),
     entry("Verdict", [conclusion(found.verdict()), "({grounds(found.verdict())})"]),
+    "\n" + plot.draw(found.divergence, found.estimate),
   ].join("")
 }
 
