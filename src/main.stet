@@ -3,6 +3,7 @@ import cli
 import io
 import system
 import ./analysis { Count, CountOrZero, Settings }
+import ./export
 import ./neighbors
 import ./report
 import ./samples
@@ -25,6 +26,7 @@ data Options {
   horizon: Count?,  // predict N samples ahead (default: the delay)
   imitations: Count = 99,  // how many imitations to rank the signal among
   seed: Int = 1,  // chooses the imitations
+  json: Bool,  // print JSON, with every curve in full
 }
 
 Options is cli.Cli { file as "FILE" }
@@ -48,7 +50,13 @@ fn run(options: Options) {
   layout = samples.Layout { column: options.column, skip: options.skip }
   signal = Series(samples.parse(input, layout))
   found = analysis.analyze(signal, options.settings())
-  io.write_stdout(report.text(found, options.interval))
+  output = if options.json {
+    export.text(found, options.interval)
+  } else {
+    report.text(found, options.interval)
+  }
+
+  io.write_stdout(output)
 }
 
 fn report_error(exit_code: u8, message: Str) -> u8 {

@@ -1,0 +1,81 @@
+// Writes an analysis as JSON, with every curve, for plotting or for other programs.
+import json { Json }
+import ./analysis { Analysis }
+import ./delay
+import ./dimension
+import ./exponent { Reason, Stretch }
+import ./imitations { Segment }
+import ./verdict { Verdict }
+
+data Export is Json {
+  verdict: Verdict,
+  samples: Int,
+  delay: delay.Choice,
+  window: Int,
+  dimension: dimension.Choice,
+  exponent: Exponent?,
+  no_exponent_because: Reason?,
+  min_stretch: Int,
+  divergence: List<Level>,
+  unrelated_level: F64,
+  prediction: Prediction,
+}
+
+data Exponent { per_sample: F64, per_time_unit: F64?, from: Int, to: Int }
+data Level { elapsed: Int, level: F64 }
+
+data Prediction {
+  rank: Int,
+  p_value: F64,
+  error: F64,
+  imitation_errors: List<F64>,
+  horizon: Int,
+  seed: Int,
+  segment: Segment,
+}
+
+// `interval` is the time between samples, if the user gave it.
+pub fn text(found: Analysis, interval: F64?) -> Text {
+  curve = found.divergence
+  ranking = found.ranking
+  export = Export {
+    verdict: found.verdict(),
+    samples: found.samples,
+    delay: found.delay,
+    window: found.window,
+    dimension: found.dimension,
+    exponent: if found.estimate is :fitted(stretch) {
+      exponent_of(stretch, found, interval)
+    } else {
+      none
+    },
+    no_exponent_because: if found.estimate is :withheld(reason) { reason } else { none },
+    min_stretch: found.criteria.min_length,
+    divergence: List.filled_by(curve.levels.size, i => Level {
+      elapsed: i * curve.stride,
+      level: curve.levels[i],
+    }),
+    unrelated_level: curve.unrelated_level,
+    prediction: Prediction {
+      rank: ranking.rank,
+      p_value: ranking.p_value(),
+      error: ranking.error,
+      imitation_errors: ranking.imitation_errors,
+      horizon: found.horizon,
+      seed: found.seed,
+      segment: ranking.segment,
+    },
+  }
+
+  "{json.encode(export)}\n"
+}
+
+fn exponent_of(stretch: Stretch, found: Analysis, interval: F64?) -> Exponent {
+  per_sample = stretch.exponent_per_sample(found.divergence)
+  Exponent {
+    per_sample,
+    per_time_unit: interval.map(time => per_sample / time),
+    from: stretch.first * found.divergence.stride,
+    to: stretch.last * found.divergence.stride,
+  }
+}
