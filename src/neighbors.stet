@@ -10,6 +10,10 @@ pub data Embedding { delay: Int, dimension: Int, window: Int }
 // The number of samples from a point's first coordinate to its last.
 pub fn Embedding.span(self) -> Int { (@dimension - 1) * @delay }
 
+fn Embedding.point(self, values: [F64], time: Int) -> List<F64> {
+  List.filled_by(@dimension, axis => values[time + axis * @delay])
+}
+
 pub fn Embedding.squared_distance(self, values: [F64], first: Int, second: Int) -> F64 {
   var sum = 0.0
   for axis in 0..@dimension {
@@ -28,20 +32,31 @@ pub fn TooShort.message(self) -> Text {
     + "{@needed} needed (record for longer, remove any drift, or try a smaller --window or --delay)"
 }
 
-// A k-d tree. Each range of `times` that's longer than a leaf is split at its middle, by the plane
-// that's stored at that position of `planes`.
+// A k-d tree. The root holds all of `times`, and each node that's larger than a leaf gives half of
+// its range to each of its children.
 pub type Index {
   pub readonly embedding: Embedding,
   values: [F64],
   neighbor_count: Int,
   times: List<Int>,
-  planes: List<Plane>,
+  points: List<F64>,    // The coordinates for each of `times`, so that a leaf's lie together.
+  boxes: List<Extent>,  // For each node, the extent of its points along each axis.
 }
 
-// `offset` picks the coordinate, in samples after a point's time.
-data Plane { offset: Int, level: F64 }
+data Extent { low: F64, high: F64 }
+data Node { number: Int, start: Int, end: Int }
 
-const leaf_size = 12
+const leaf_size = 24
+
+fn Node.is_leaf(self) -> Bool { @end - @start <= leaf_size }
+
+fn Node.children(self) -> (Node, Node) {
+  middle = @start + (@end - @start) / 2
+  (
+    Node { number: 2 * @number + 1, start: @start, end: middle },
+    Node { number: 2 * @number + 2, start: middle, end: @end },
+  )
+}
 
 // Indexes the points that can be followed for `lookahead` more samples. Fails unless there are
 // enough of them for each to have `neighbor_count` neighbors.
@@ -58,36 +73,41 @@ pub fn Index.new(
   if values.size < needed { fail TooShort { samples: values.size, needed } }
 
   var times = List.filled_by(values.size - unusable, time => time)
-  var planes = List.filled(times.size, Plane { offset: 0, level: 0.0 })
-  arrange(values, embedding, edit times, edit planes)
-  Index { embedding, values, neighbor_count, times, planes }
+  var boxes = List<Extent>(), points = List<F64>()
+  arrange(values, embedding, Node { number: 0, start: 0, end: times.size }, edit times, edit boxes)
+  for time in times { points.append(embedding.point(values, time)) }
+  Index { embedding, values, neighbor_count, times, points, boxes }
 }
 
-fn arrange(values: [F64], embedding: Embedding, edit times: [Int], edit planes: [Plane]) {
-  if times.size <= leaf_size { return }
-
-  offset = widest_offset(values, embedding, times)
-  middle = times.size / 2
-  sorted.select_nth(edit times, middle, (a, b) => values[a + offset] < values[b + offset])
-  planes[middle] = Plane { offset, level: values[times[middle] + offset] }
-  arrange(values, embedding, edit times[..middle], edit planes[..middle])
-  arrange(values, embedding, edit times[middle..], edit planes[middle..])
-}
-
-fn widest_offset(values: [F64], embedding: Embedding, times: [Int]) -> Int {
-  var widest = 0, widest_extent = 0.0
-  for axis in 0..embedding.dimension {
-    offset = axis * embedding.delay
-    var low = F64.infinity(), high = -F64.infinity()
-    for time in times {
-      low = min(low, values[time + offset])
-      high = max(high, values[time + offset])
+// Records the node's box, and splits its points across the box's widest axis.
+fn arrange(
+  values: [F64],
+  embedding: Embedding,
+  node: Node,
+  edit times: [Int],
+  edit boxes: List<Extent>,
+) {
+  first = node.number * embedding.dimension
+  boxes.grow_to(first + embedding.dimension, Extent { low: F64.infinity(), high: -F64.infinity() })
+  edit box = boxes[first..first + embedding.dimension]
+  for time in times[node.start..node.end] {
+    for axis, edit extent in box {
+      value = values[time + axis * embedding.delay]
+      extent = Extent { low: min(extent.low, value), high: max(extent.high, value) }
     }
-
-    if high - low > widest_extent { (widest, widest_extent) = (offset, high - low) }
   }
 
-  widest
+  if node.is_leaf() { return }
+
+  widest = box.find_max_by(extent => extent.high - extent.low) else panic("a box has an axis")
+  offset = widest * embedding.delay
+  (left, right) = node.children()
+  sorted.select_nth(edit times[node.start..node.end], left.end - left.start, (a, b) => {
+    values[a + offset] < values[b + offset]
+  })
+
+  arrange(values, embedding, left, edit times, edit boxes)
+  arrange(values, embedding, right, edit times, edit boxes)
 }
 
 // The points have the times from 0 up to this.
@@ -98,45 +118,57 @@ pub fn Index.nearest(self, time: Int) -> List<Neighbor> {
   claim every neighbor in result { (neighbor.time - time).abs() > @embedding.window }
 
   var found = List<Neighbor>()
-  @search(time, 0, @times.size, edit found)
+  root = Node { number: 0, start: 0, end: @times.size }
+  @search(time, @embedding.point(@values, time), root, edit found)
   found
 }
 
-fn Index.search(self, origin: Int, start: Int, end: Int, edit found: List<Neighbor>) {
+fn Index.search(self, origin: Int, point: [F64], node: Node, edit found: List<Neighbor>) {
   claim if are_apart(old found, origin, @embedding.window) {
     are_apart(found, origin, @embedding.window)
   }
 
-  if end - start <= leaf_size {
-    for time in @times[start..end] { @consider(origin, time, edit found) }
-    return
-  }
+  if node.is_leaf() { return @search_leaf(origin, point, node, edit found) }
 
-  middle = start + (end - start) / 2
-  plane = @planes[middle]
-  gap = @values[origin + plane.offset] - plane.level
-  (near, far) = if gap < 0.0 {
-    ((start, middle), (middle, end))
-  } else {
-    ((middle, end), (start, middle))
-  }
-
-  @search(origin, near.0, near.1, edit found)
-  if @would_keep(gap * gap, found) { @search(origin, far.0, far.1, edit found) }
+  var (near, far) = node.children()
+  var to_near = @squared_distance_to_box(point, near), to_far = @squared_distance_to_box(point, far)
+  if to_far < to_near { (near, far, to_near, to_far) = (far, near, to_far, to_near) }
+  if @would_keep(to_near, found) { @search(origin, point, near, edit found) }
+  if @would_keep(to_far, found) { @search(origin, point, far, edit found) }
 }
 
-fn Index.consider(self, origin: Int, time: Int, edit found: List<Neighbor>) {
+fn Index.search_leaf(self, origin: Int, point: [F64], leaf: Node, edit found: List<Neighbor>) {
   claim if are_apart(old found, origin, @embedding.window) {
     are_apart(found, origin, @embedding.window)
   }
 
-  if (time - origin).abs() <= @embedding.window { return }
-  squared_distance = @embedding.squared_distance(@values, origin, time)
-  if not @would_keep(squared_distance, found) { return }
+  for at in leaf.start..leaf.end {
+    time = @times[at]
+    if (time - origin).abs() <= @embedding.window { continue }
 
-  place = found.count(kept => kept.squared_distance <= squared_distance)
-  found.insert(place, Neighbor { time, squared_distance })
-  found.truncate(@neighbor_count)
+    other = @points[at * point.size..(at + 1) * point.size]
+    var squared_distance = 0.0
+    for axis, value in point {
+      squared_distance += (value - other[axis]) * (value - other[axis])
+    }
+
+    if not @would_keep(squared_distance, found) { continue }
+
+    place = found.count(kept => kept.squared_distance <= squared_distance)
+    found.insert(place, Neighbor { time, squared_distance })
+    found.truncate(@neighbor_count)
+  }
+}
+
+fn Index.squared_distance_to_box(self, point: [F64], node: Node) -> F64 {
+  box = @boxes[node.number * point.size..(node.number + 1) * point.size]
+  var sum = 0.0
+  for axis, value in point {
+    gap = value - min(max(value, box[axis].low), box[axis].high)
+    sum += gap * gap
+  }
+
+  sum
 }
 
 // A tie isn't kept, or a signal with many equal points would have to search them all.

@@ -19,10 +19,10 @@ test "the tree finds what a search of all pairs finds" (
   window: u8,
 ) {
   var rng = random.new(seed)
-  values = List.filled_by(90, _ => F64(rng.below(Int(levels) + 1)))
+  values = List.filled_by(130, _ => F64(rng.below(Int(levels) + 1)))
   embedding = Embedding { delay, dimension, window: Int(window) % 30 }
   index = Index(values, embedding, 2, wanted)
-  points = 90 - (dimension - 1) * delay - 2
+  points = 130 - (dimension - 1) * delay - 2
   expect index.point_count() == points
 
   for origin in 0..points {
