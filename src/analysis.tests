@@ -1,3 +1,6 @@
+import ./export
+import ./neighbors { TooShort }
+import ./report
 import ./signals
 
 fn exponent_of(samples: [F64]) -> F64? {
@@ -24,4 +27,71 @@ test "linear noise gets no exponent" {
 
 test "a periodic signal gets no exponent" {
   expect exponent_of(signals.sine(600, each(7.0, 23.71))) is none
+}
+
+// Each stage looks a different way ahead, so the number of samples that's needed shows which one
+// refused, and that it was given the whole window.
+test "every stage keeps to the window that was asked for" {
+  signal = signals.series_of(signals.henon(104))
+  usual = Settings { delay: 1, dimension: 1, steps: 2, imitations: 1 }
+  expect analyze(signal, Settings { ..usual, dimension: none, window: 60 }) fails TooShort {
+    samples: 104,
+    needed: 123,
+  }
+
+  expect analyze(signal, Settings { ..usual, window: 60 }) fails TooShort {
+    samples: 104,
+    needed: 124,
+  }
+
+  // The prediction test needs 106 samples in its segment, and leaves out 4 to 14 more.
+  _ = analyze(signal, Settings { ..usual, window: 50 }) catch TooShort(shortage) {
+    expect 110 <= shortage.needed <= 120
+    return
+  }
+
+  panic("the prediction test ignored the window")
+}
+
+type Small = Int where 1 <= it <= 6
+
+test "any series is either analyzed in full or refused as too short" (
+  samples: List<F64>,
+  repeats: Small,
+  given: [Small?; 5],
+  count: Small,
+) {
+  finite = samples.filter(sample => sample.is_finite()).first_items(20)
+  signal = Series(List.filled(repeats, copy finite).flat_map(part => part)) catch _ { return }
+  settings = Settings {
+    delay: given[0].map(n => n),
+    dimension: given[1].map(n => n),
+    window: given[2].map(n => n - 1),
+    steps: given[3].map(n => n),
+    horizon: given[4].map(n => n),
+    imitations: count,
+  }
+
+  found = analyze(signal, settings) catch TooShort(shortage) {
+    expect shortage.samples == signal.values.size and shortage.needed > shortage.samples
+    return
+  }
+
+  expect found.ranking.places() == count + 1
+  expect found.ranking.imitation_errors.all(error => error.is_finite())
+  expect report.text(found, 1.0).contains("Verdict")
+  expect export.text(found, 1.0).contains("verdict")
+}
+
+test "the largest settings are refused, and don't overflow" {
+  signal = signals.series_of(signals.henon(100))
+  most = 1_000_000_000
+  settings = each(
+    Settings { delay: most, dimension: most, window: most },
+    Settings { delay: most, max_dimension: most },
+    Settings { steps: most },
+    Settings { horizon: most, min_stretch: most },
+  )
+
+  expect analyze(signal, settings) fails TooShort { .. }
 }

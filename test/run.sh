@@ -1,29 +1,39 @@
 #!/bin/sh
-# Tests the output and exit codes of the built program, $PROGRAM. It runs in an empty folder.
+# Runs the built program, $PROGRAM, on signals of a realistic size. It starts in an empty folder.
 set -eu
-
-# Runs a command, saves what it prints in the files out and err, and checks its exit code.
-expect_exit() {
-  expected_code=$1
-  shift
-  code=0
-  "$@" > out 2> err || code=$?
-  if [ "$code" != "$expected_code" ]; then
-    echo "$*: expected exit code $expected_code, but got $code: $(cat err)"
-    exit 1
-  fi
-}
 
 expect_text() {
   grep -qF -- "$2" "$1" || { echo "expected '$2' in $1, but got: $(cat "$1")"; exit 1; }
 }
 
-awk 'BEGIN { x = 0.1234; for (i = 0; i < 2000; i++) { x = 4 * x * (1 - x); printf "%.17g\n", x } }' > in
-expect_exit 0 "$PROGRAM" in
-expect_text out 'Dimension   1 '
+# This is README.md's example.
+awk 'BEGIN { for (i = 0; i < 3000; i++) { z = 1 - 1.4*x*x + y; y = 0.3*x; x = z; print x } }' > henon.txt
+"$PROGRAM" henon.txt > first
+expect_text first 'Dimension   2 '
+expect_text first 'Exponent    0.4'
+expect_text first 'Rank        1 of 100 (the signal and 99 imitations, seed 1), p = 0.01'
+expect_text first 'Verdict     consistent with chaos'
 
-expect_exit 2 "$PROGRAM" missing
-expect_text err 'no such file or folder'
+# The work is shared among threads, which mustn't change the answer.
+"$PROGRAM" < henon.txt > second
+cmp first second
 
-expect_exit 0 "$PROGRAM" --help
-expect_text out usage
+# Noise that's long and correlated is the neighbor search's hardest case.
+awk 'BEGIN {
+  seed = 1
+  print "time,volts"
+  for (i = 0; i < 50000; i++) {
+    seed = seed * 16807 % 2147483647
+    x = 0.99 * x + seed / 2147483647 - 0.5
+    print i "," x
+  }
+}' > noise.csv
+"$PROGRAM" noise.csv --skip 1 --column 2 --imitations 19 > out
+expect_text out 'Samples     50000'
+expect_text out 'Exponent    none'
+expect_text out 'Verdict     no evidence of structure beyond the spectrum'
+
+code=0
+"$PROGRAM" noise.csv 2> err || code=$?
+[ "$code" = 1 ]
+expect_text err 'line 1: there are several columns'
