@@ -1,12 +1,14 @@
 # Notes
 
 ## Open questions about the spec
-- **How close in time is "too close"?** The spec gives no number. The default is four decorrelation
-  times or four delays, whichever is longer, and `--window` sets another.
-- **What is a "long enough straight stretch"?** The spec gives no number. It has to last long
-  enough, rise far enough and stay near its fitted line.
+- **How close in time is "too close", and what's a "long enough straight stretch"?** The spec gives
+  no numbers. README.md has the ones that were chosen.
+- **What if mutual information has no minimum?** That's so for maps and most noise. The delay is
+  then the decorrelation time, and the report says so.
 - **Does "the same spectrum" also mean the same values?** An imitation can't have both exactly. The
   spectrum is kept exactly, and the values approximately.
+- **Should a flat divergence curve give an exponent of 0?** It gives none, and the report says that
+  neighbors hardly separate. So an exponent is always positive.
 
 ## Rules that must always hold
 1. Points that are too close together in time are never counted as neighbors.
@@ -16,3 +18,22 @@
 5. Every imitation has the same spectrum as the samples that it's compared with.
 6. A damaged or missing sample is never skipped or guessed, since that would shift time.
 7. The same input, options and seed always give the same report.
+
+## Other rules that a user would notice
+- Lines that start with # are ignored, as are blank lines before and after the samples. A blank line
+  between samples, NaN, infinity or a change in the number of columns is refused, with its line.
+- A line is split at semicolons if it has any, or else at tabs, commas or spaces, in that order.
+  Cells can't be quoted, and a decimal comma isn't read.
+- A series is refused if any point would lack neighbors outside the window. The window is never
+  shrunk to fit, so a short series that drifts may be refused.
+- A dimension isn't tried if one point would span more than a quarter of the series.
+- Neighbors are followed for 100 delays or a fifth of the series, whichever is less. A curve of
+  over 400 samples is thinned evenly.
+- For false neighbors and the divergence curve, a distance counts as at least the smallest step
+  between the signal's values, kept between 1e-9 and 0.05 standard deviations.
+- The prediction test and the imitations use a segment whose ends match, typically 90% of the series
+  or more. The report counts its samples from 1, and JSON's `segment.start` counts from 0.
+- Prediction errors are compared to six decimal places.
+- p is the rank divided by one more than the number of imitations. With fewer than 19 imitations,
+  the verdict is always inconclusive.
+- An option that counts something can't be above 1,000,000,000.
