@@ -71,6 +71,8 @@ pub fn estimate(curve: Curve, criteria: Criteria) -> Estimate {
 fn rules_out_power_law(first: Int, last: Int) -> Bool { 2 * last >= 5 * first }
 
 fn fit(levels: [F64], first: Int, last: Int) -> Stretch {
+  claim result.first == first and result.last == last
+
   middle = F64(last - first) / 2.0
   var sum = 0.0, covariance = 0.0, variance = 0.0
   for i, level in levels[first..=last] {
