@@ -40,12 +40,31 @@ pub data Analysis {
 
 pub fn Analysis.verdict(self) -> Verdict { verdict.decide(@estimate, @ranking) }
 
+// What the user chose is what's reported, and the defaults come from the reported delay.
+pub spec fn follows_settings(found: Analysis, settings: Settings) -> Bool {
+  found.delay.samples == (settings.delay else found.delay.samples)
+    and found.dimension.coordinates == (settings.dimension else found.dimension.coordinates)
+    and found.window == (settings.window else found.window)
+    and found.criteria.min_length == (settings.min_stretch else (4 * found.delay.samples))
+    and found.horizon == (settings.horizon else found.delay.samples)
+    and found.seed == settings.seed
+}
+
 pub fn analyze(signal: Series, settings: Settings) -> Analysis {
+  claim if succeeds { follows_settings(result, settings) }
+  claim if succeeds and settings.window is none {
+    result.window == 4 * max(delay.decorrelation_time(signal.values), result.delay.samples)
+  }
+
+  // A stretch can't start while a pair still holds a sample that it was matched on.
+  claim if succeeds {
+    result.criteria.earliest == (result.dimension.coordinates - 1) * result.delay.samples + 1
+  }
+
   claim if succeeds and result.estimate is :fitted(stretch) {
     exponent.is_long_and_straight(stretch, result.divergence, result.criteria)
   }
 
-  claim if succeeds and settings.min_stretch is some(asked) { result.criteria.min_length == asked }
   claim if succeeds { result.ranking.imitation_errors.size == settings.imitations }
 
   decorrelation = delay.decorrelation_time(signal.values)

@@ -29,6 +29,40 @@ test "a periodic signal gets no exponent" {
   expect exponent_of(signals.sine(600, each(7.0, 23.71))) is none
 }
 
+// This wave's decorrelation time is 8 samples.
+fn analysis_of_wave(take settings: Settings) -> Analysis {
+  signal = signals.series_of(signals.sine(601, 40.0))
+  analyze(signal, Settings { ..settings, imitations: 1 }) catch _ { panic("too short") }
+}
+
+test "the default window is four decorrelation times or four delays, whichever is longer" {
+  expect analysis_of_wave(Settings { delay: 3 }).window == 32
+  expect analysis_of_wave(Settings { delay: 12 }).window == 48
+
+  chosen = analysis_of_wave(Settings {})
+  expect chosen.window == 4 * max(8, chosen.delay.samples)
+}
+
+test "a window that's given is kept, however small" {
+  expect analysis_of_wave(Settings { delay: 12, window: 0 }).window == 0
+}
+
+test "a stretch starts after a point's last coordinate, and by default lasts four delays" {
+  expect analysis_of_wave(Settings { delay: 7, dimension: 3 }).criteria
+    == Criteria { earliest: 15, min_length: 28 }
+  expect analysis_of_wave(Settings { delay: 7, dimension: 1, min_stretch: 2 }).criteria
+    == Criteria { earliest: 1, min_length: 2 }
+}
+
+test "the default horizon is the delay" {
+  expect analysis_of_wave(Settings { delay: 7 }).horizon == 7
+}
+
+test "neighbors are followed for 100 delays or a fifth of the series, whichever is less" {
+  expect analysis_of_wave(Settings { delay: 1 }).divergence.levels.size == 1 + 100
+  expect analysis_of_wave(Settings { delay: 2 }).divergence.levels.size == 1 + 121
+}
+
 // Each stage looks a different way ahead, so the number of samples that's needed shows which one
 // refused, and that it was given the whole window.
 test "every stage keeps to the window that was asked for" {
