@@ -22,6 +22,8 @@
 ## Other rules that a user would notice
 - Lines that start with # are ignored, as are blank lines before and after the samples. A blank line
   between samples, NaN, infinity or a change in the number of columns is refused, with its line.
+- A line that starts with a spreadsheet's error value, such as #N/A or #DIV/0!, isn't a comment. It's
+  refused if that value is in the signal's column.
 - A line is split at semicolons if it has any, or else at tabs, commas or spaces, in that order.
   Cells can't be quoted, and a decimal comma isn't read.
 - A series is refused if any point would lack neighbors outside the window. The window is never

@@ -20,7 +20,7 @@ pub fn parse(text: [u8], layout: Layout) -> List<F64> {
   var samples = List<F64>(), number = 0, width: Int? = none, first_blank: Int? = none
   for line in (text.strip_prefix("\u{feff}") else text).split('\n') {
     number += 1
-    if number <= layout.skip or line.trim().starts_with("#") { continue }
+    if number <= layout.skip or is_comment(line.trim()) { continue }
     if line.trim().is_empty() {
       if first_blank is none and not samples.is_empty() { first_blank = number }
       continue
@@ -38,6 +38,16 @@ pub fn parse(text: [u8], layout: Layout) -> List<F64> {
   }
 
   samples
+}
+
+// A spreadsheet writes one of these in place of a value that's missing or couldn't be worked out.
+const spreadsheet_errors: List<Text> = [
+  "#N/A", "#DIV/0!", "#VALUE!", "#REF!", "#NAME?", "#NUM!", "#NULL!", "#ERROR!", "#SPILL!",
+  "#CALC!",
+]
+
+fn is_comment(line: [u8]) -> Bool {
+  line.starts_with("#") and not spreadsheet_errors.any(marker => line.starts_with(marker))
 }
 
 // Commas are tried last, so that a decimal comma between semicolons or tabs is refused and not

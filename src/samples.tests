@@ -20,6 +20,23 @@ test "a missing sample is refused" {
   expect parse("0 1 5\n1 5", second) fails BadLine { number: 2, problem: :ragged }
 }
 
+test "a spreadsheet's mark for a missing value isn't taken for a comment" {
+  marker = each(
+    "#N/A",
+    "#DIV/0!",
+    "#VALUE!",
+    "#REF!",
+    "#NAME?",
+    "#NUM!",
+    "#NULL!",
+    "#ERROR!",
+    "#SPILL!",
+    "#CALC!",
+  )
+  expect parse("1\n{marker}\n3", Layout {}) fails BadLine { number: 2, problem: :not_a_number }
+  expect parse("0,1\n{marker},2\n2,3", Layout { column: 2 }) == [1.0, 2.0, 3.0]
+}
+
 test "a column is never guessed" {
   expect parse("0 1", Layout {}) fails BadLine { number: 1, problem: :several_columns }
   expect parse("0 1", Layout { column: 3 }) fails BadLine { number: 1, problem: :no_such_column }
@@ -29,4 +46,32 @@ test "a column is never guessed" {
 test "finite samples read back exactly" (written: List<F64>) {
   finite = written.filter(sample => sample.is_finite())
   expect parse(finite.map(sample => "{sample}").join("\n"), Layout {}) == finite
+}
+
+type Line = sample(i8) | comment | blank | damaged
+
+fn text_of(line: Line) -> Text {
+  match line {
+    :sample(value) => "{value}"
+    :comment => "#note"
+    :blank => " "
+    :damaged => "?"
+  }
+}
+
+test "every sample is read in order, unless one is damaged or missing" (drawn: List<Line>) {
+  lines = drawn.first_items(6)
+  skip = each(0..=2)
+  text = lines.map(line => text_of(line)).join("\n")
+
+  var body = lines[min(skip, lines.size)..].filter(line => line is not :comment)
+  while body.first() is some(:blank) { body.remove(0) }
+  while body.last() is some(:blank) { _ = body.pop() }
+
+  written = body.filter_map(line => if line is :sample(value) { F64(value) } else { none })
+  if written.size == body.size {
+    expect parse(text, Layout { skip }) == written
+  } else {
+    expect parse(text, Layout { skip }) fails BadLine { .. }
+  }
 }
