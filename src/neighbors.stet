@@ -2,6 +2,8 @@
 // Every analysis gets its neighbors here, so this is where the rule about time is kept.
 import sorted
 
+part proofs/neighbors
+
 // The point at time t is (x[t], x[t + delay], …), with `dimension` coordinates. Two points are too
 // close in time to be neighbors if they're `window` samples apart or fewer (Theiler's window).
 pub data Embedding { delay: Int, dimension: Int, window: Int }
@@ -37,11 +39,15 @@ pub fn TooShort.message(self) -> Text {
 pub type Index {
   pub readonly embedding: Embedding,
   values: [F64],
-  neighbor_count: Int,
+  pub readonly neighbor_count: Int,
   times: List<Int>,
   points: List<F64>,    // The coordinates for each of `times`, so that a leaf's lie together.
   boxes: List<Extent>,  // For each node, the extent of its points along each axis.
 }
+  claim is_permutation(@times, range_list(0, @times.size))
+
+  // Even a point in the middle has enough others outside its window.
+  claim 1 <= @neighbor_count <= @times.size - (2 * @embedding.window + 1)
 
 data Extent { low: F64, high: F64 }
 data Node { number: Int, start: Int, end: Int }
@@ -68,6 +74,14 @@ pub fn Index.new(
 ) -> Index {
   require lookahead >= 0, neighbor_count >= 1
 
+  spec usable = values.size - (embedding.dimension - 1) * embedding.delay - lookahead
+  claim succeeds == (usable - (2 * embedding.window + 1) >= neighbor_count)
+  claim if succeeds {
+    result.embedding == embedding
+      and result.neighbor_count == neighbor_count
+      and result.point_count() == usable
+  }
+
   unusable = embedding.span() + lookahead
   needed = unusable + 2 * embedding.window + 1 + neighbor_count
   if values.size < needed { fail TooShort { samples: values.size, needed } }
@@ -75,6 +89,7 @@ pub fn Index.new(
   var times = List.filled_by(values.size - unusable, time => time)
   var boxes = List<Extent>(), points = List<F64>()
   arrange(values, embedding, Node { number: 0, start: 0, end: times.size }, edit times, edit boxes)
+  if not has_each_time_once(times) { panic("arranging only reorders the times") }
   for time in times { points.append(embedding.point(values, time)) }
   Index { embedding, values, neighbor_count, times, points, boxes }
 }
@@ -110,22 +125,66 @@ fn arrange(
   arrange(values, embedding, right, edit times, edit boxes)
 }
 
+fn has_each_time_once(times: [Int]) -> Bool {
+  claim if result { is_permutation(times, range_list(0, times.size)) }
+
+  var counts = List.filled(times.size, 0)
+  for at, time in times {
+    invariant counts.size == times.size
+    invariant every each: Int { times[..at].count_of(each) == (counts.get(each) else 0) }
+
+    counts[time] += 1
+  }
+
+  prove every each: Int {
+    range_list(0, times.size).count_of(each) == Int(0 <= each < times.size)
+  } by {
+    once_in_range(times.size, each)
+  }
+
+  counts.all(count => count == 1)
+}
+
 // The points have the times from 0 up to this.
 pub fn Index.point_count(self) -> Size { @times.size }
 
 // Returns the neighbors of the point at this time, nearest first.
 pub fn Index.nearest(self, time: Int) -> List<Neighbor> {
   claim every neighbor in result { (neighbor.time - time).abs() > @embedding.window }
+  claim result.size == @neighbor_count
+  claim every neighbor in result {
+    0 <= neighbor.time < @point_count() and copies_of(neighbor.time, result) == 1
+  }
 
   var found = List<Neighbor>()
   root = Node { number: 0, start: 0, end: @times.size }
   @search(time, @embedding.point(@values, time), root, edit found)
+  proof most_are_apart(@times, time, @embedding.window)
+  prove every neighbor in found {
+    0 <= neighbor.time < @times.size and copies_of(neighbor.time, found) == 1
+  } by {
+    listed_once(@times, neighbor.time)
+    prove copies_of(neighbor.time, found) >= 1
+    prove copies_of(neighbor.time, found) <= @times.count_of(neighbor.time)
+  }
+
   found
 }
 
 fn Index.search(self, origin: Int, point: [F64], node: Node, edit found: List<Neighbor>) {
+  proved require 0 <= node.start <= node.end <= @times.size, found.size <= @neighbor_count
+
   claim if are_apart(old found, origin, @embedding.window) {
     are_apart(found, origin, @embedding.window)
+  }
+
+  claim found.size == min(
+    @neighbor_count,
+    (old found).size + count_apart(@times[node.start..node.end], origin, @embedding.window),
+  )
+  claim every each: Int {
+    copies_of(each, found)
+      <= copies_of(each, old found) + @times[node.start..node.end].count_of(each)
   }
 
   if node.is_leaf() { return @search_leaf(origin, point, node, edit found) }
@@ -138,11 +197,30 @@ fn Index.search(self, origin: Int, point: [F64], node: Node, edit found: List<Ne
 }
 
 fn Index.search_leaf(self, origin: Int, point: [F64], leaf: Node, edit found: List<Neighbor>) {
+  proved require 0 <= leaf.start <= leaf.end <= @times.size, found.size <= @neighbor_count
+
   claim if are_apart(old found, origin, @embedding.window) {
     are_apart(found, origin, @embedding.window)
   }
 
+  claim found.size == min(
+    @neighbor_count,
+    (old found).size + count_apart(@times[leaf.start..leaf.end], origin, @embedding.window),
+  )
+  claim every each: Int {
+    copies_of(each, found)
+      <= copies_of(each, old found) + @times[leaf.start..leaf.end].count_of(each)
+  }
+
   for at in leaf.start..leaf.end {
+    invariant found.size == min(
+      @neighbor_count,
+      (old found).size + count_apart(@times[leaf.start..at], origin, @embedding.window),
+    )
+    invariant every each: Int {
+      copies_of(each, found) <= copies_of(each, old found) + @times[leaf.start..at].count_of(each)
+    }
+
     time = @times[at]
     if (time - origin).abs() <= @embedding.window { continue }
 
@@ -178,4 +256,12 @@ fn Index.would_keep(self, squared_distance: F64, found: [Neighbor]) -> Bool {
 
 spec fn are_apart(found: [Neighbor], origin: Int, window: Int) -> Bool {
   every neighbor in found { (neighbor.time - origin).abs() > window }
+}
+
+spec fn count_apart(times: [Int], origin: Int, window: Int) -> Int {
+  times.count(time => (time - origin).abs() > window)
+}
+
+pub spec fn copies_of(time: Int, found: [Neighbor]) -> Int {
+  found.count(neighbor => neighbor.time == time)
 }
