@@ -10,6 +10,10 @@ const neighbor_count = 4
 // its neighbors, and returns the root mean square error. That's rounded to six places, so that
 // floating-point error can't break a tie.
 pub fn error(values: [F64], embedding: Embedding, horizon: Int) -> F64 {
+  claim before Index.new(_, used, lookahead, count) {
+    used == embedding and lookahead == horizon and count == 4
+  }
+
   positions = with_ties_broken(values)
   index = Index(positions, embedding, horizon, neighbor_count)
   ahead = embedding.span() + horizon

@@ -37,6 +37,23 @@ pub fn rank(values: [F64], plan: Plan) -> Ranking {
 
   claim if succeeds { result.imitation_errors.size == plan.imitations }
 
+  // The signal and each imitation take the same test, and imitation 0, 1, 2… each take it once.
+  claim if succeeds {
+    compared = values[result.segment.start..result.segment.start + result.segment.length]
+    identical(result.error, prediction.error(compared, plan.embedding, plan.horizon))
+  }
+
+  claim if succeeds {
+    compared = values[result.segment.start..result.segment.start + result.segment.length]
+    every number in 0..plan.imitations {
+      imitation = Scrambler(compared).imitation(plan.seed, number)
+      identical(
+        result.imitation_errors[number],
+        prediction.error(imitation, plan.embedding, plan.horizon),
+      )
+    }
+  }
+
   segment = imitations.looping_segment(values)
   tested = values[segment.start..segment.start + segment.length]
   error = prediction.error(tested, plan.embedding, plan.horizon) catch TooShort(shortage) {
@@ -45,7 +62,10 @@ pub fn rank(values: [F64], plan: Plan) -> Ranking {
 
   scrambler = Scrambler(tested)
   errors = parallel.filled_by(plan.imitations, number => {
-    prediction.error(scrambler.imitation(plan.seed, number), plan.embedding, plan.horizon)
+    imitation = scrambler.imitation(plan.seed, number)
+    prediction.error(imitation, plan.embedding, plan.horizon) catch TooShort(_) {
+      panic("an imitation is as long as the samples that it imitates")
+    }
   })
 
   Ranking(segment, error, errors)
