@@ -3,7 +3,7 @@ import ./delay
 import ./dimension
 import ./divergence { Curve }
 import ./exponent { Criteria, Estimate }
-import ./neighbors { Embedding }
+import ./neighbors { Embedding, Index }
 import ./ranking { Ranking }
 import ./series { Series }
 import ./verdict { Verdict }
@@ -50,7 +50,14 @@ pub spec fn follows_settings(found: Analysis, settings: Settings) -> Bool {
     and found.seed == settings.seed
 }
 
-pub fn analyze(signal: Series, settings: Settings) -> Analysis {
+spec fn is_reported(embedding: Embedding, found: Analysis) -> Bool {
+  embedding.delay == found.delay.samples
+    and embedding.dimension == found.dimension.coordinates
+    and embedding.window == found.window
+}
+
+// It uses no clock and no fresh randomness, so that a run can be repeated.
+pub fn analyze(signal: Series, settings: Settings) -> Analysis uses nothing {
   claim if succeeds { follows_settings(result, settings) }
   claim if succeeds and settings.window is none {
     result.window == 4 * max(delay.decorrelation_time(signal.values), result.delay.samples)
@@ -66,6 +73,35 @@ pub fn analyze(signal: Series, settings: Settings) -> Analysis {
   }
 
   claim if succeeds { result.ranking.imitation_errors.size == settings.imitations }
+
+  // Only these stages search for neighbors, and each is given what's reported. (A claim can't cover
+  // `Index.new` from here, since the imitations call it in parallel. So each stage has its own.)
+  claim never uses Index.new except [dimension.choose, divergence.follow, ranking.rank]
+  claim if succeeds and settings.dimension is none {
+    any dimension.choose(_, used_delay, used_window, _) returned chosen {
+      identical(chosen, result.dimension)
+        and used_delay == result.delay.samples
+        and used_window == result.window
+    }
+  }
+
+  claim if succeeds {
+    any ranking.rank(values, asked) returned ranked {
+      identical(ranked, result.ranking)
+        and identical(values, signal.values[..])
+        and is_reported(asked.embedding, result)
+        and asked.horizon == result.horizon
+        and asked.seed == result.seed
+    }
+  }
+
+  claim if succeeds {
+    any divergence.follow(followed, used, _) returned made {
+      identical(made, result.divergence)
+        and identical(followed, signal)
+        and is_reported(used, result)
+    }
+  }
 
   decorrelation = delay.decorrelation_time(signal.values)
   delay_choice = match settings.delay {

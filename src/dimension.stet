@@ -17,6 +17,8 @@ const max_distance = 2.0  // This is in standard deviations.
 pub fn choose(signal: Series, delay: Int, window: Int, max_dimension: Int) -> Choice {
   require max_dimension >= 1
 
+  claim before Index.new(_, used, _, _) { used.window == window and used.delay == delay }
+
   var curve = List<Trial>()
   for dimension in 1..=max_dimension {
     embedding = Embedding { delay, dimension, window }

@@ -20,6 +20,8 @@ const max_intervals = 400
 pub fn follow(signal: Series, embedding: Embedding, steps: Int) -> Curve {
   require steps >= 1
 
+  claim before Index.new(_, used, _, _) { used == embedding }
+
   index = Index(signal.values, embedding, steps, 1)
   count = index.point_count()
   partners = parallel.filled_by(count, time => index.nearest(time)[0].time)

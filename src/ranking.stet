@@ -36,6 +36,7 @@ pub fn rank(values: [F64], plan: Plan) -> Ranking {
   require plan.imitations >= 1
 
   claim if succeeds { result.imitation_errors.size == plan.imitations }
+  claim never uses neighbors.Index.new except [prediction.error]
 
   // The signal and each imitation take the same test, and imitation 0, 1, 2… each take it once.
   claim if succeeds {
