@@ -2,7 +2,7 @@
 import cli
 import io
 import system
-import ./analysis { Count, CountOrZero, Settings }
+import ./analysis { Analysis, Count, CountOrZero, Settings }
 import ./export
 import ./neighbors
 import ./report
@@ -43,6 +43,30 @@ fn Options.settings(self) -> Settings {
     imitations: @imitations,
     seed: @seed,
   }
+}
+
+// The analysis that's printed is the one that was made with the command line's options.
+claim before report.text(found, interval) { is_as_asked(found, interval) }
+claim before export.text(found, interval) { is_as_asked(found, interval) }
+
+spec fn is_as_asked(found: Analysis, interval: F64?) -> Bool {
+  any cli.read<Options> returned options {
+    identical(interval, options.interval) and any analysis.analyze(_, settings) returned made {
+      identical(made, found) and has_options(settings, options)
+    }
+  }
+}
+
+spec fn has_options(settings: Settings, options: Options) -> Bool {
+  settings.delay == options.delay
+    and settings.dimension == options.dimension
+    and settings.max_dimension == options.max_dimension
+    and settings.window == options.window
+    and settings.steps == options.steps
+    and settings.min_stretch == options.min_stretch
+    and settings.horizon == options.horizon
+    and settings.imitations == options.imitations
+    and settings.seed == options.seed
 }
 
 fn run(options: Options) {
