@@ -35,10 +35,25 @@ data Prediction {
 }
 
 // `interval` is the time between samples, if the user gave it.
-pub fn text(found: Analysis, interval: F64?) -> Text {
+pub fn text(found: Analysis, interval: F64?) -> Text { "{json.encode(Export(found, interval))}\n" }
+
+fn Export.new(found: Analysis, interval: F64?) -> Export {
+  claim result.window == found.window and result.min_stretch == found.criteria.min_length
+  claim result.prediction.rank == found.ranking.rank
+    and identical(result.prediction.imitation_errors, found.ranking.imitation_errors)
+  claim (result.exponent is none) == (found.estimate is :withheld(_))
+
+  // A reader finds the fitted stretch by looking up `from` and `to` in the exported curve.
+  claim if found.estimate is :fitted(stretch)
+      and 0 <= stretch.first <= stretch.last < found.divergence.levels.size {
+    result.exponent is some(given)
+      and given.from == result.divergence[stretch.first].elapsed
+      and given.to == result.divergence[stretch.last].elapsed
+  }
+
   curve = found.divergence
   ranking = found.ranking
-  export = Export {
+  Export {
     verdict: found.verdict(),
     samples: found.samples,
     delay: found.delay,
@@ -66,8 +81,6 @@ pub fn text(found: Analysis, interval: F64?) -> Text {
       segment: ranking.segment,
     },
   }
-
-  "{json.encode(export)}\n"
 }
 
 fn exponent_of(stretch: Stretch, found: Analysis, interval: F64?) -> Exponent {

@@ -1,0 +1,25 @@
+import ./fixtures
+
+test "every field is exported, and times are in samples even if the curve is thinned" {
+  expected = """
+    \{"verdict":"too_few_imitations","samples":900,
+    "delay":\{"samples":7,"basis":"first_minimum","curve":[\{"delay":1,"nats":1.75}]},
+    "window":33,
+    "dimension":\{"coordinates":2,"basis":"few_false_neighbors",
+    "curve":[\{"dimension":1,"false_share":0.625},\{"dimension":2,"false_share":0.004}]},
+    "exponent":\{"per_sample":0.05,"per_time_unit":0.2,"from":10,"to":50},
+    "min_stretch":28,
+    "divergence":[\{"elapsed":0,"level":-6.5},\{"elapsed":10,"level":-5},
+    \{"elapsed":20,"level":-4.5},\{"elapsed":30,"level":-4},
+    \{"elapsed":40,"level":-3.5},\{"elapsed":50,"level":-3}],
+    "unrelated_level":0.3,
+    "prediction":\{"rank":2,"p_value":0.4,"error":0.25,"imitation_errors":[0.9,0.125,0.8,0.7],
+    "horizon":6,"seed":42,"segment":\{"start":12,"length":840}}}
+    """
+  expect text(fixtures.thinned_analysis(), 0.25) == expected.replace("\n", "") + "\n"
+}
+
+test "there's no exponent per unit of time without an interval" {
+  expect text(fixtures.thinned_analysis(), none)
+    .contains(`"exponent":{"per_sample":0.05,"from":10,"to":50}`)
+}

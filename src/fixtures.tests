@@ -1,0 +1,44 @@
+// An analysis that's made by hand, for testing what's printed. Its curve is thinned and its numbers
+// differ, so that one can't stand in for another.
+import ./analysis { Analysis }
+import ./delay
+import ./dimension { Trial }
+import ./divergence { Curve }
+import ./exponent { Criteria, Stretch }
+import ./imitations { Segment }
+import ./ranking { Ranking }
+
+pub fn thinned_analysis() -> Analysis {
+  Analysis {
+    samples: 900,
+    delay: delay.Choice {
+      samples: 7,
+      basis: :first_minimum,
+      curve: [delay.Information { delay: 1, nats: 1.75 }],
+    },
+    window: 33,
+    dimension: dimension.Choice {
+      coordinates: 2,
+      basis: :few_false_neighbors,
+      curve: [
+        Trial { dimension: 1, false_share: 0.625 },
+        Trial { dimension: 2, false_share: 0.004 },
+      ],
+    },
+    divergence: Curve {
+      stride: 10,
+      levels: [-6.5, -5.0, -4.5, -4.0, -3.5, -3.0],
+      unrelated_level: 0.3,
+    },
+    criteria: Criteria { earliest: 8, min_length: 28 },
+    estimate: :fitted(Stretch { first: 1, last: 5, start_level: -5.0, slope: 0.5 }),
+    horizon: 6,
+    seed: 42,
+    ranking: ranking_among([0.9, 0.125, 0.8, 0.7]),
+  }
+}
+
+// The signal's own error is 0.25.
+pub fn ranking_among(take errors: List<F64>) -> Ranking {
+  Ranking(Segment { start: 12, length: 840 }, 0.25, errors)
+}
