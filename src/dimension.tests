@@ -1,3 +1,4 @@
+import ./plain { Setup }
 import ./signals
 
 fn choice_for(samples: [F64], delay: Int) -> (Int, Basis) {
@@ -37,4 +38,20 @@ test is_false {
   0.01, 0.11, 0.001 => true
   0.0, 0.09, 0.01   => false
   1.5, 1.5, 0.001   => true
+}
+
+test "the share of false neighbors is what a search of all pairs gives" (setup: Setup) {
+  signal = signals.series_of(signals.noise(60, 0.9, setup.seed))
+  next = setup.dimension * setup.delay
+  points = 60 - next
+  var false_count = 0
+  for time in 0..points {
+    other = setup.neighbors_of(signal.values, points, time)[0]
+    distance = setup.distance(signal.values, time, other)
+    jump = (signal.values[time + next] - signal.values[other + next]).abs()
+    is_pulled_away = jump > 10.0 * max(distance, signal.resolution)
+    if is_pulled_away or distance * distance + jump * jump > 4.0 { false_count += 1 }
+  }
+
+  expect false_share(signal, setup.embedding()) == F64(false_count) / F64(points)
 }

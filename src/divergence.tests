@@ -1,3 +1,4 @@
+import ./plain { Setup }
 import ./signals
 
 fn curve_for(samples: [F64], delay: Int, dimension: Int, steps: Int) -> Curve {
@@ -33,4 +34,20 @@ test "a long curve is thinned, and keeps its time scale" {
   // Dropping the last sample leaves the same pairs, and shifts every level by about the same.
   full = curve_for(samples[..999], 8, 3, 400)
   for i, height in thinned.levels { expect height.is_near(full.levels[2 * i], 0.01) }
+}
+
+test "the curve is what a search of all pairs gives" (setup: Setup) {
+  signal = signals.series_of(signals.noise(60, 0.9, setup.seed))
+  points = 60 - (setup.dimension - 1) * setup.delay - setup.ahead
+  var sums = List.filled(setup.ahead + 1, 0.0)
+  for time in 0..points {
+    other = setup.neighbors_of(signal.values, points, time)[0]
+    for step, edit sum in sums {
+      sum += max(setup.distance(signal.values, time + step, other + step), signal.resolution).ln()
+    }
+  }
+
+  curve = follow(signal, setup.embedding(), setup.ahead)
+  expect curve.levels.size == sums.size
+  for step, sum in sums { expect curve.levels[step].is_near(sum / F64(points), 1e-9) }
 }

@@ -1,3 +1,4 @@
+import ./plain { Setup }
 import ./signals
 
 fn error_of(samples: [F64], dimension: Int, horizon: Int, window: Int = 4) -> F64 {
@@ -27,4 +28,21 @@ test "a drifting signal can't be predicted from its own adjacent samples" {
   ramp = List.filled_by(200, time => F64(time))
   expect error_of(ramp, 1, 1, window: 0) < 0.01
   expect error_of(ramp, 1, 1, window: 50) > 0.5
+}
+
+test "the error is what a search of all pairs gives" (setup: Setup) {
+  values = signals.noise(60, 0.9, setup.seed)
+  target = (setup.dimension - 1) * setup.delay + setup.ahead
+  points = 60 - target
+  var sum = 0.0
+  for time in 0..points {
+    var predicted = 0.0
+    for other in setup.neighbors_of(values, points, time)[..4] {
+      predicted += values[other + target] / 4.0
+    }
+
+    sum += (predicted - values[time + target]).powi(2)
+  }
+
+  expect error(values, setup.embedding(), setup.ahead) == (sum / F64(points)).sqrt().round_to(6)
 }

@@ -1,0 +1,30 @@
+// A slow, obvious neighbor search, for models of the stages. It shares no code with the real one.
+import ./neighbors { Embedding }
+
+type Few = Int where 1 <= it <= 3
+type Window = Int where 0 <= it <= 12
+
+// These all fit in 60 samples.
+pub data Setup { delay: Few, dimension: Few, window: Window, ahead: Few, seed: u8 }
+
+pub fn Setup.embedding(self) -> Embedding {
+  Embedding { delay: @delay, dimension: @dimension, window: @window }
+}
+
+pub fn Setup.distance(self, values: [F64], first: Int, second: Int) -> F64 {
+  var sum = 0.0
+  for axis in 0..@dimension {
+    sum += (values[first + axis * @delay] - values[second + axis * @delay]).powi(2)
+  }
+
+  sum.sqrt()
+}
+
+// Lists the times below `points` that are outside the origin's window, with the nearest point
+// first.
+pub fn Setup.neighbors_of(self, values: [F64], points: Int, origin: Int) -> List<Int> {
+  List
+    .filled_by(points, time => time)
+    .filter(time => time < origin - @window or time > origin + @window)
+    .sorted_by(time => @distance(values, origin, time))
+}
