@@ -55,3 +55,21 @@ test "the share of false neighbors is what a search of all pairs gives" (setup: 
 
   expect false_share(signal, setup.embedding()) == F64(false_count) / F64(points)
 }
+
+test "the search stops at the first dimension with at most 1% false neighbors" {
+  kicks = signals.noise(400, 0.0, 1)
+  strength = each(0.0, 0.02, 0.05, 0.1)
+  clean = signals.henon(400)
+  signal = signals.series_of(List.filled_by(400, time => clean[time] + strength * kicks[time]))
+  choice = choose(signal, 1, 4, 8)
+  expect (choice.coordinates, choice.basis) == (choice.curve.size, :few_false_neighbors)
+  for trial in choice.curve {
+    expect (trial.false_share <= 0.01) == (trial.dimension == choice.coordinates)
+  }
+}
+
+test "failing that, it takes the first within a percentage point of the best" {
+  shares = [0.9, 0.211, 0.209, 0.2, 0.3]
+  expect first_near_best(List.filled_by(5, i => Trial { dimension: i + 1, false_share: shares[i] }))
+    == 3
+}

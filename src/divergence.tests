@@ -51,3 +51,8 @@ test "the curve is what a search of all pairs gives" (setup: Setup) {
   expect curve.levels.size == sums.size
   for step, sum in sums { expect curve.levels[step].is_near(sum / F64(points), 1e-9) }
 }
+
+test "unrelated points of a two-level signal coincide half the time" {
+  curve = curve_for(List.filled_by(4000, time => F64(time % 2)), 1, 1, 1)
+  expect curve.unrelated_level.is_near((F64(2).ln() + F64(0.05).ln()) / 2.0, 0.06)
+}

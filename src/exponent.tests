@@ -45,3 +45,21 @@ test "a curve with no exponent says why" {
   expect estimate(curve_of([-5.0; 9]), usual) == :withheld(:no_separation)
   expect estimate(curve_of([F64.nan(); 9]), usual) is :withheld(_)
 }
+
+fn is_fitted(levels: [F64]) -> Bool { estimate(curve_of(levels), usual) is :fitted(_) }
+
+// The claim would hold if every exponent were withheld, so each limit is tried from both sides.
+test is_fitted {
+  // The rise, on the shortest curve that can have a stretch
+  [-3.0, -2.75, -2.5, -2.25, -2.0]    => true
+  [-3.0, -2.76, -2.52, -2.28, -2.04]  => false
+  // The room below the level of unrelated points
+  [-5.0, -4.0, -3.0, -2.0, -1.0]      => true
+  [-4.99, -3.99, -2.99, -1.99, -0.99] => false
+  // A middle point that's 0.096 or 0.104 off the line
+  [-9.0, -8.0, -6.88, -6.0, -5.0]     => true
+  [-9.0, -8.0, -6.87, -6.0, -5.0]     => false
+  // One that's off it by 4.7% or 5.3% of the rise
+  [-9.0, -8.7, -8.33, -8.1, -7.8]     => true
+  [-9.0, -8.7, -8.32, -8.1, -7.8]     => false
+}

@@ -34,3 +34,20 @@ test "linear noise beats an imitation about half the time" {
   wins = seeds.count(seed => ranking_for(signals.noise(150, 0.7, seed), 1, seed).rank == 1)
   expect 20 <= wins <= 40
 }
+
+test "a refusal counts the samples that the segment leaves out" {
+  values = signals.henon(104)
+  embedding = Embedding { delay: 1, dimension: 1, window: 50 }
+  left_out = 104 - imitations.looping_segment(values).length
+  _ = rank(values, Plan {
+    embedding,
+    horizon: 1,
+    imitations: 1,
+    seed: 1,
+  }) catch TooShort(shortage) {
+    expect shortage == TooShort { samples: 104, needed: 106 + left_out }
+    return
+  }
+
+  panic("it wasn't refused")
+}

@@ -61,6 +61,7 @@ test "the resolution is the smallest step between levels" {
   ramp = Series(List.filled_by(400, i => F64(i % 200)))
   expect ramp.resolution.is_near(ramp.values[1] - ramp.values[0], 1e-12)
   expect Series([0.0, 1.0]).resolution == 0.05
+  expect Series([0.0, 1e-12, 1.0]).resolution == 1e-9
 }
 
 expect Series([]) fails :empty
