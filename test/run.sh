@@ -17,6 +17,11 @@ expect_text first 'Verdict     consistent with chaos'
 # The work is shared among threads, which mustn't change the answer.
 "$PROGRAM" < henon.txt > second
 cmp first second
+if taskset -c 0 true 2> /dev/null; then
+  "$PROGRAM" henon.txt --json > all_cores
+  taskset -c 0 "$PROGRAM" henon.txt --json > one_core
+  cmp all_cores one_core
+fi
 
 # Noise that's long and correlated is the neighbor search's hardest case.
 awk 'BEGIN {
