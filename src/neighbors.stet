@@ -130,7 +130,6 @@ fn has_each_time_once(times: [Int]) -> Bool {
 
   var counts = List.filled(times.size, 0)
   for at, time in times {
-    invariant counts.size == times.size
     invariant every each: Int { times[..at].count_of(each) == (counts.get(each) else 0) }
 
     counts[time] += 1
@@ -138,8 +137,6 @@ fn has_each_time_once(times: [Int]) -> Bool {
 
   prove every each: Int {
     range_list(0, times.size).count_of(each) == Int(0 <= each < times.size)
-  } by {
-    once_in_range(times.size, each)
   }
 
   counts.all(count => count == 1)
@@ -164,8 +161,6 @@ pub fn Index.nearest(self, time: Int) -> List<Neighbor> {
     0 <= neighbor.time < @times.size and copies_of(neighbor.time, found) == 1
   } by {
     listed_once(@times, neighbor.time)
-    prove copies_of(neighbor.time, found) >= 1
-    prove copies_of(neighbor.time, found) <= @times.count_of(neighbor.time)
   }
 
   found

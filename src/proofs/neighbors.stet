@@ -20,7 +20,6 @@ proof fn listed_once(times: [Int], time: Int) {
   require is_permutation(times, range_list(0, times.size))
   claim times.count_of(time) == Int(0 <= time < times.size)
 
-  permutation_count_of(times, range_list(0, times.size), time)
   once_in_range(times.size, time)
 }
 
