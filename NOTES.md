@@ -33,6 +33,8 @@
   over 400 samples is thinned evenly.
 - For false neighbors and the divergence curve, a distance counts as at least the smallest step
   between the signal's values, kept between 1e-9 and 0.05 standard deviations.
+- The level of unrelated points comes from random pairs. They aren't neighbors, so the window doesn't
+  apply to them.
 - The prediction test and the imitations use a segment whose ends match, typically 90% of the series
   or more. The report counts its samples from 1, and JSON's `segment.start` counts from 0.
 - Prediction errors are compared to six decimal places.

@@ -41,7 +41,7 @@ autocorrelation is below 1/e.
 | Stage | What it does | Options |
 |-|-|-|
 | Delay | Takes the first clear minimum of mutual information. If there's none within four decorrelation times, as with a map, it takes the decorrelation time. | `--delay` |
-| Window | Never pairs points that are this close in time, or closer. It's four decorrelation times or four delays, whichever is longer. | `--window` |
+| Window | Points that are this close in time, or closer, are never neighbors. It's four decorrelation times or four delays, whichever is longer. | `--window` |
 | Dimension | Takes the first with at most 1% false neighbors, or failing that, the first within a percentage point of the best. | `--dimension`, `--max-dimension` |
 | Exponent | Follows each point and its nearest neighbor, and fits the longest straight stretch of their mean log distance. | `--steps`, `--min-stretch` |
 | Rank | Predicts one delay ahead from four neighbors, in the signal and in 99 imitations. Rank 1 has the lowest error, and a rank stands out if p ≤ 0.05. | `--horizon`, `--imitations`, `--seed` |
@@ -56,22 +56,43 @@ A stretch is long enough and straight if it:
 Treat the exponent as an estimate. On clean maps it came within about 6% of the published value, and
 on clean flows within about 25%. Noise and coarse rounding lower it. A good rank rejects stationary
 linear noise, but drift or a regular nonlinear oscillation can earn one too, so it doesn't show chaos
-by itself.
+by itself. A noiseless wave has nearly flat mutual information, so if its period is a whole number of
+samples, rounding can put its delay well short of a quarter period. Give it `--delay`.
 
 ## What's proved, and what's tested
-Proved for every input:
-- The neighbor search never returns a point inside the window that it was given.
-- An analysis has an exponent only if its stretch meets the five conditions above, given the
-  earliest start and the shortest length, and that length is `--min-stretch` if you set it. This
-  holds because each stretch is checked on every run.
-- A ranking holds exactly as many imitations' errors as were requested. The rank is 1 plus the
-  number of those that the signal didn't beat, so a tie never helps it.
-- The verdict is "consistent with chaos" exactly when there's an exponent and p ≤ 0.05.
+Proved for every run that gives a report:
+- **Options.** The analysis that's handed to the report or the JSON was made with the command line's
+  options. Its delay, dimension, window, shortest stretch, horizon and seed are the ones you gave.
+- **Defaults.** Otherwise the window is four decorrelation times or four delays, whichever is longer,
+  the shortest stretch is four delays and the horizon is one, all by the reported delay.
+- **Neighbors.** False neighbors, the divergence curve, the signal's prediction and each imitation's
+  all search with the reported window and delay. A search never returns a point inside the window.
+- **Rank.** There's one error for each requested imitation. The nth is that of imitation n of the
+  reported seed, made from the samples that the signal was tested on, and predicted with the signal's
+  own delay, dimension, window and horizon. The rank is 1 plus the number of those that the signal
+  didn't beat, so a tie never helps it.
+- **Verdict.** It's "consistent with chaos" exactly when there's an exponent and p ≤ 0.05.
+- **JSON.** The record that's encoded has the analysis's window, shortest stretch, rank and
+  imitations' errors. It has an exponent just when the analysis does, and `from` and `to` are the
+  `elapsed` times of the stretch's ends.
+
+Proved too, but by way of a check that's made on every run:
+- **Exponent.** There's one only if its stretch meets the five conditions above, for the reported
+  delay, dimension and shortest stretch. Each stretch is checked before it's taken.
+- **Enough neighbors.** A search returns exactly as many different points as it was asked for, and
+  refuses a series only if it's too short to give every point that many. The check is that building
+  the search tree lost no point, and the program panics if it did.
+
+The compiler also checks that the analysis uses no clock, file or fresh randomness. No proof rules
+out a panic, or says that an exponent is ever found.
 
 Only tested:
-- That each stage gives the search the right window, that the neighbors are the nearest (against a
-  search of all pairs), and that a stretch's earliest start and default length are right.
-- That the delay, dimension and exponent are right, on the logistic, Hénon and Lorenz systems, sine
-  waves and noise.
-- That each imitation is different and has the signal's spectrum, and that linear noise ranks fairly.
-- Reading the input, writing the report and the JSON, and that a run can be repeated exactly.
+- That the neighbors are the nearest, and that each stage works out the right numbers from them.
+  These are compared with plain versions that search all pairs.
+- That a stretch which qualifies is found, and how long neighbors are followed.
+- That the decorrelation time, delay, dimension and exponent are right, on the logistic, Hénon and
+  Lorenz systems, sine waves and noise.
+- That imitations with different numbers differ, that each has the signal's spectrum, and that linear
+  noise ranks fairly.
+- That every sample is read in order or the input is refused, the text of the report and the JSON,
+  and that a run can be repeated exactly, on one core or several.
