@@ -37,6 +37,11 @@ test "a spreadsheet's mark for a missing value isn't taken for a comment" {
   expect parse("0,1\n{marker},2\n2,3", Layout { column: 2 }) == [1.0, 2.0, 3.0]
 }
 
+test "nor is one in another language, or a cell that was too narrow for its number" {
+  marker = each("#NV", "#WERT!", "#¡VALOR!", "#Н/Д", "#BUSY!", "#n/a", "#####")
+  expect parse("1\n{marker}\n3", Layout {}) fails BadLine { number: 2, .. }
+}
+
 test "a column is never guessed" {
   expect parse("0 1", Layout {}) fails BadLine { number: 1, problem: :several_columns }
   expect parse("0 1", Layout { column: 3 }) fails BadLine { number: 1, problem: :no_such_column }
