@@ -53,6 +53,18 @@ test "finite samples read back exactly" (written: List<F64>) {
   expect parse(finite.map(sample => "{sample}").join("\n"), Layout {}) == finite
 }
 
+test "whatever stands in a sample's place, no later sample moves" (drawn: Text) {
+  written = each("", "#", "\t#") + drawn.replace("\n", "")
+  is_plainly_a_comment = written.trim() == "#" or written.trim().starts_with("# ")
+  (before, after, column) = each(("1", "3", 1), ("0,1", "2,3", 2))
+  samples = parse("{before}\n{written}\n{after}", Layout { column }) catch BadLine(line) {
+    expect line.number == 2 and not is_plainly_a_comment
+    return
+  }
+
+  expect samples.size == if is_plainly_a_comment { 2 } else { 3 }
+}
+
 type Line = sample(i8) | comment | blank | damaged
 
 fn text_of(line: Line) -> Text {
