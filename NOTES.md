@@ -20,10 +20,11 @@
 7. The same input, options and seed always give the same report.
 
 ## Other rules that a user would notice
-- Lines that start with # are ignored, as are blank lines before and after the samples. A blank line
-  between samples, NaN, infinity or a change in the number of columns is refused, with its line.
-- A line that starts with a spreadsheet's error value, such as #N/A or #DIV/0!, isn't a comment. It's
-  refused if that value is in the signal's column.
+- A # alone, or a # and a space, starts a comment on any line, even one that holds a number. Blank
+  lines, and other lines that start with #, are ignored before and after the samples, and refused
+  between them. NaN, infinity or a change in the number of columns is refused too, with its line.
+- A line that starts with one of a spreadsheet's usual English error values, such as #N/A or #DIV/0!,
+  is a row wherever it stands. It's refused if that value is in the signal's column.
 - A line is split at semicolons if it has any, or else at tabs, commas or spaces, in that order.
   Cells can't be quoted, and a decimal comma isn't read.
 - A series is refused if any point would lack neighbors outside the window. The window is never

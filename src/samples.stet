@@ -11,22 +11,26 @@ pub data BadLine { number: Int, problem: Problem }
 pub table Problem | message: Str {
   not_a_number    | "expected a finite number (if this is a header, use --skip)"
   gap             | "a blank line between samples may be a missing sample"
+  hash_mark       | "this may be a missing sample (if it's a comment, put a space after the #)"
   several_columns | "there are several columns, so choose one with --column"
   no_such_column  | "there are fewer columns than --column asks for"
   ragged          | "the number of columns differs from the first sample's"
 }
 
 pub fn parse(text: [u8], layout: Layout) -> List<F64> {
-  var samples = List<F64>(), number = 0, width: Int? = none, first_blank: Int? = none
+  var samples = List<F64>(), number = 0, width: Int? = none, first_doubt: BadLine? = none
   for line in (text.strip_prefix("\u{feff}") else text).split('\n') {
     number += 1
     if number <= layout.skip or is_comment(line.trim()) { continue }
-    if line.trim().is_empty() {
-      if first_blank is none and not samples.is_empty() { first_blank = number }
+    if doubt_about(line.trim()) is some(problem) {
+      if first_doubt is none and not samples.is_empty() {
+        first_doubt = BadLine { number, problem }
+      }
+
       continue
     }
 
-    if first_blank is some(blank) { fail BadLine { number: blank, problem: :gap } }
+    if first_doubt is some(doubt) { fail doubt }
     cells = split_cells(line)
     if width is some(expected) and cells.size != expected {
       fail BadLine { number, problem: :ragged }
@@ -46,8 +50,14 @@ const spreadsheet_errors: List<Text> = [
   "#CALC!",
 ]
 
-fn is_comment(line: [u8]) -> Bool {
-  line.starts_with("#") and not spreadsheet_errors.any(marker => line.starts_with(marker))
+fn is_comment(line: [u8]) -> Bool { line == "#" or line.starts_with("# ") }
+
+// These lines are harmless before and after the samples, but between them they may stand for one.
+// No list could hold every spreadsheet's error values, in every language.
+fn doubt_about(line: [u8]) -> Problem? {
+  if line.is_empty() { return :gap }
+  is_known_error = spreadsheet_errors.any(marker => line.starts_with(marker))
+  if line.starts_with("#") and not is_known_error { :hash_mark } else { none }
 }
 
 // Commas are tried last, so that a decimal comma between semicolons or tabs is refused and not

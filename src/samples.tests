@@ -39,7 +39,11 @@ test "a spreadsheet's mark for a missing value isn't taken for a comment" {
 
 test "nor is one in another language, or a cell that was too narrow for its number" {
   marker = each("#NV", "#WERT!", "#¡VALOR!", "#Н/Д", "#BUSY!", "#n/a", "#####")
-  expect parse("1\n{marker}\n3", Layout {}) fails BadLine { number: 2, .. }
+  expect parse("1\n{marker}\n3", Layout {}) fails BadLine { number: 2, problem: :hash_mark }
+}
+
+test "before and after the samples, a comment needs no space" {
+  expect parse("#volts\n1\n#\n2\n#end", Layout {}) == [1.0, 2.0]
 }
 
 test "a column is never guessed" {
@@ -65,12 +69,13 @@ test "whatever stands in a sample's place, no later sample moves" (drawn: Text) 
   expect samples.size == if is_plainly_a_comment { 2 } else { 3 }
 }
 
-type Line = sample(i8) | comment | blank | damaged
+type Line = sample(i8) | comment | hash_mark | blank | damaged
 
 fn text_of(line: Line) -> Text {
   match line {
     :sample(value) => "{value}"
-    :comment => "#note"
+    :comment => "# note"
+    :hash_mark => "#note"
     :blank => " "
     :damaged => "?"
   }
@@ -82,8 +87,8 @@ test "every sample is read in order, unless one is damaged or missing" (drawn: L
   text = lines.map(line => text_of(line)).join("\n")
 
   var body = lines[min(skip, lines.size)..].filter(line => line is not :comment)
-  while body.first() is some(:blank) { body.remove(0) }
-  while body.last() is some(:blank) { _ = body.pop() }
+  while body.first() is some(:blank | :hash_mark) { body.remove(0) }
+  while body.last() is some(:blank | :hash_mark) { _ = body.pop() }
 
   written = body.filter_map(line => if line is :sample(value) { F64(value) } else { none })
   if written.size == body.size {
