@@ -52,6 +52,11 @@ test "a column is never guessed" {
   expect parse("0,1;2,5", Layout { column: 2 }) fails BadLine { number: 1, problem: :not_a_number }
 }
 
+test "a separator inside quotes doesn't make another column pass for the signal" {
+  row = each(`"Jan 7, 2027",1.5,2.5`, `"2027-01-07 12:00:00" 1.5 2.5`)
+  expect parse(row, Layout { column: 3 }) fails BadLine { number: 1, .. }
+}
+
 test "finite samples read back exactly" (written: List<F64>) {
   finite = written.filter(sample => sample.is_finite())
   expect parse(finite.map(sample => "{sample}").join("\n"), Layout {}) == finite
