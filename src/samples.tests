@@ -74,6 +74,34 @@ test "whatever stands in a sample's place, no later sample moves" (drawn: Text) 
   expect samples.size == if is_plainly_a_comment { 2 } else { 3 }
 }
 
+type Piece = word | number | quote | semicolon | tab | comma | space
+
+table spelling(piece: Piece) -> Str {
+  :word      => "a"
+  :number    => "7"
+  :quote     => `""`
+  :semicolon => ";"
+  :tab       => "\t"
+  :comma     => ","
+  :space     => " "
+}
+
+test "whatever a quoted cell holds, no other cell is read as the signal" (drawn: List<Piece>) {
+  pieces = drawn.first_items(5)
+  gap = each(";", "\t", ",", ", ", " ")
+  var cells: List<Text> = ["1.5", "2.5", "3.5"]
+  place = each(0..=3)
+  cells.insert(place, "\"{pieces.map(piece => spelling(piece)).join("")}\"")
+  column = each(1..=4)
+  samples = parse(cells.join(gap), Layout { column }) catch BadLine(_) {
+    is_harmless = pieces.all(piece => piece is :word | :number | :quote)
+    expect column == place + 1 or not is_harmless
+    return
+  }
+
+  expect samples.map(sample => "{sample}") == [cells[column - 1]]
+}
+
 type Line = sample(i8) | comment | hash_mark | blank | damaged
 
 fn text_of(line: Line) -> Text {
