@@ -26,7 +26,9 @@
 - A line that starts with one of a spreadsheet's usual English error values, such as #N/A or #DIV/0!,
   is a row wherever it stands. It's refused if that value is in the signal's column.
 - A line is split at semicolons if it has any, or else at tabs, commas or spaces, in that order.
-  Cells can't be quoted, and a decimal comma isn't read.
+  A decimal comma isn't read.
+- Quotes aren't understood. A quoted sample is refused, and so is a line that's split inside quotes,
+  or has a lone quote, before the signal's column.
 - A series is refused if any point would lack neighbors outside the window. The window is never
   shrunk to fit, so a short series that drifts may be refused.
 - A dimension isn't tried if one point would span more than a quarter of the series.

@@ -14,6 +14,7 @@ pub table Problem | message: Str {
   hash_mark       | "this may be a missing sample (if it's a comment, put a space after the #)"
   several_columns | "there are several columns, so choose one with --column"
   no_such_column  | "there are fewer columns than --column asks for"
+  open_quote      | "a quoted cell holds a separator or isn't closed, so columns can't be counted"
   ragged          | "the number of columns differs from the first sample's"
 }
 
@@ -72,6 +73,10 @@ fn split_cells(line: [u8]) -> List<[u8]> {
 
 fn read_cell(cells: [[u8]], column: Int?) -> F64 {
   if column is none and cells.size > 1 { fail Problem.several_columns }
-  cell = cells.get((column else 1) - 1) else fail Problem.no_such_column
+  place = (column else 1) - 1
+  cell = cells.get(place) else fail Problem.no_such_column
+  if cells[..place].any(earlier => has_lone_quote(earlier)) { fail Problem.open_quote }
   cell.trim().to_float() else fail Problem.not_a_number
 }
+
+fn has_lone_quote(cell: [u8]) -> Bool { cell.count(byte => byte == '"') % 2 == 1 }

@@ -54,7 +54,7 @@ test "a column is never guessed" {
 
 test "a separator inside quotes doesn't make another column pass for the signal" {
   row = each(`"Jan 7, 2027",1.5,2.5`, `"2027-01-07 12:00:00" 1.5 2.5`)
-  expect parse(row, Layout { column: 3 }) fails BadLine { number: 1, .. }
+  expect parse(row, Layout { column: 3 }) fails BadLine { number: 1, problem: :open_quote }
 }
 
 test "finite samples read back exactly" (written: List<F64>) {
