@@ -57,6 +57,10 @@ test "a separator inside quotes doesn't make another column pass for the signal"
   expect parse(row, Layout { column: 3 }) fails BadLine { number: 1, problem: :open_quote }
 }
 
+test "half of a number with a decimal comma isn't a sample, even if spaces part the columns" {
+  expect parse("0 1,25", Layout { column: 2 }) fails BadLine { number: 1, .. }
+}
+
 test "finite samples read back exactly" (written: List<F64>) {
   finite = written.filter(sample => sample.is_finite())
   expect parse(finite.map(sample => "{sample}").join("\n"), Layout {}) == finite
