@@ -106,6 +106,28 @@ test "whatever a quoted cell holds, no other cell is read as the signal" (drawn:
   expect samples.map(sample => "{sample}") == [cells[column - 1]]
 }
 
+data Written { whole: i8, fraction: u8? }
+
+fn Written.spelled(self, point: Str) -> Text {
+  if @fraction is some(digits) { "{@whole}{point}{digits}" } else { "{@whole}" }
+}
+
+test "a row of numbers is read rightly or refused, whichever decimal mark it has" (
+  pair: [Written; 2],
+  more: List<Written>,
+) {
+  row = [pair[0], pair[1]] + more.first_items(2)
+  point = each(".", ",")
+  line = row.map(number => number.spelled(point)).join(each(";", "\t", " ", "   "))
+  column = each(1..=row.size)
+  samples = parse(line, Layout { column }) catch BadLine(_) {
+    expect line.has(',')
+    return
+  }
+
+  expect samples == [row[column - 1].spelled(".").to_float() else panic("it's a number")]
+}
+
 type Line = sample(i8) | comment | hash_mark | blank | damaged
 
 fn text_of(line: Line) -> Text {
