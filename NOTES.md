@@ -26,7 +26,8 @@
 - A line that starts with one of a spreadsheet's usual English error values, such as #N/A or #DIV/0!,
   is a row wherever it stands. It's refused if that value is in the signal's column.
 - A line is split at semicolons if it has any, or else at tabs, commas or spaces, in that order.
-  A decimal comma isn't read.
+  A decimal comma isn't read, so a line is refused if splitting it at commas leaves a cell that's
+  just several numbers, as in `0 1,25`.
 - Quotes aren't understood. A quoted sample is refused, and so is a line that's split inside quotes,
   or has a lone quote, before the signal's column.
 - A series is refused if any point would lack neighbors outside the window. The window is never

@@ -12,7 +12,8 @@ pub table Problem | message: Str {
   not_a_number    | "expected a finite number (if this is a header, use --skip)"
   gap             | "a blank line between samples may be a missing sample"
   hash_mark       | "this may be a missing sample (if it's a comment, put a space after the #)"
-  several_columns | "there are several columns, so choose one with --column"
+  several_columns | "there are several columns, so choose one with --column (or use decimal points)"
+  decimal_comma   | "both spaces and commas part the numbers, and a decimal comma isn't read"
   no_such_column  | "there are fewer columns than --column asks for"
   open_quote      | "a quoted cell holds a separator or isn't closed, so columns can't be counted"
   ragged          | "the number of columns differs from the first sample's"
@@ -32,7 +33,7 @@ pub fn parse(text: [u8], layout: Layout) -> List<F64> {
     }
 
     if first_doubt is some(doubt) { fail doubt }
-    cells = split_cells(line)
+    cells = split_cells(line) catch problem { fail BadLine { number, problem } }
     if width is some(expected) and cells.size != expected {
       fail BadLine { number, problem: :ragged }
     }
@@ -61,14 +62,21 @@ fn doubt_about(line: [u8]) -> Problem? {
   if line.starts_with("#") and not is_known_error { :hash_mark } else { none }
 }
 
-// Commas are tried last, so that a decimal comma between semicolons or tabs is refused and not
-// read as two numbers.
+// A decimal comma has to be refused, and not read as two numbers. So commas are tried after
+// semicolons and tabs, and aren't trusted if spaces also stand between numbers.
 fn split_cells(line: [u8]) -> List<[u8]> {
-  for separator in ";\t,".bytes {
+  for separator in ";\t".bytes {
     if line.has(separator) { return line.split(separator).list() }
   }
 
-  line.words().list()
+  if not line.has(',') { return line.words().list() }
+  cells = line.split(',').list()
+  if cells.any(cell => is_several_numbers(cell)) { fail Problem.decimal_comma }
+  cells
+}
+
+fn is_several_numbers(cell: [u8]) -> Bool {
+  cell.words().count() > 1 and cell.words().all(word => word.to_float() is not none)
 }
 
 fn read_cell(cells: [[u8]], column: Int?) -> F64 {

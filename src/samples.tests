@@ -58,7 +58,12 @@ test "a separator inside quotes doesn't make another column pass for the signal"
 }
 
 test "half of a number with a decimal comma isn't a sample, even if spaces part the columns" {
-  expect parse("0 1,25", Layout { column: 2 }) fails BadLine { number: 1, .. }
+  expect parse("0 1,25", Layout { column: 2 }) fails BadLine { number: 1, problem: :decimal_comma }
+}
+
+test "a date or a note with spaces in it can stand beside a comma" {
+  label = each("2027-01-07 12:00:00", "7 Jan 2027", "run 2", " 5 ")
+  expect parse("{label},25", Layout { column: 2 }) == [25.0]
 }
 
 test "finite samples read back exactly" (written: List<F64>) {
