@@ -87,6 +87,17 @@ test "every stage keeps to the window that was asked for" {
   panic("the prediction test ignored the window")
 }
 
+test "a clean map isn't blamed for having no exponent if --steps left no room for one" {
+  settings = each(
+    Settings { dimension: 5, steps: 10, imitations: 1 },
+    Settings { steps: 2000, imitations: 1 },
+  )
+
+  signal = signals.series_of(signals.henon(5000))
+  expect analyze(signal, Settings { ..settings, steps: none }).estimate is :fitted(_)
+  expect report.text(analyze(signal, settings), none).contains("--steps")
+}
+
 type Small = Int where 1 <= it <= 6
 
 test "any series is either analyzed in full or refused as too short" (
