@@ -63,3 +63,19 @@ test is_fitted {
   [-9.0, -8.7, -8.33, -8.1, -7.8]     => true
   [-9.0, -8.7, -8.32, -8.1, -7.8]     => false
 }
+
+type Length = Int where 1 <= it <= 20
+type Points = Int where 1 <= it <= 60
+
+test "steady separation is never denied, however the curve was cut short or thinned" (
+  earliest: Length,
+  min_length: Length,
+  stride: Length,
+  points: Points,
+) {
+  rise_lasts = 3 * (earliest + min_length) + 4
+  levels = List.filled_by(points, i => F64(min(i * stride - rise_lasts - 1, 0)))
+  found = estimate(curve_of(levels, stride), Criteria { earliest, min_length })
+  expect found is not :withheld(:scattered_at_once | :no_separation | :no_straight_stretch)
+  if stride == 1 and points > rise_lasts { expect found is :fitted(_) }
+}
