@@ -35,6 +35,8 @@
 - A dimension isn't tried if one point would span more than a quarter of the series.
 - Neighbors are followed for 100 delays or a fifth of the series, whichever is less. A curve of
   over 400 samples is thinned evenly.
+- If there's no exponent and the curve was too short or too thinned to show one, that's the reason
+  that's given. Thinning counts if it leaves the shortest stretch with fewer than five points.
 - For false neighbors and the divergence curve, a distance counts as at least the smallest step
   between the signal's values, kept between 1e-9 and 0.05 standard deviations.
 - The level of unrelated points comes from random pairs. They aren't neighbors, so the window doesn't

@@ -11,7 +11,13 @@ pub data Criteria {
 pub data Stretch { first: Int, last: Int, start_level: F64, slope: F64 }
 
 pub type Estimate = fitted(Stretch) | withheld(Reason)
-pub type Reason = curve_too_short | scattered_at_once | no_separation | no_straight_stretch
+
+pub type Reason =
+  | curve_too_short
+  | curve_too_thin
+  | scattered_at_once
+  | no_separation
+  | no_straight_stretch
 
 const min_points = 5
 const min_rise = 1.0  // The distance has to grow by a factor of e.
@@ -54,7 +60,10 @@ pub fn estimate(curve: Curve, criteria: Criteria) -> Estimate {
 
   start = criteria.earliest.ceil_div(curve.stride)
   shortest = max(criteria.min_length.ceil_div(curve.stride), min_points - 1)
-  if start + shortest >= curve.levels.size { return :withheld(:curve_too_short) }
+  end = curve.levels.size - 1
+  if start + shortest > end or not rules_out_power_law(start, end) {
+    return :withheld(:curve_too_short)
+  }
 
   for length in reverse shortest..curve.levels.size - start {
     for first in start..curve.levels.size - length {
@@ -62,6 +71,11 @@ pub fn estimate(curve: Curve, criteria: Criteria) -> Estimate {
       stretch = fit(curve.levels, first, first + length)
       if is_straight_rise(stretch, curve) { return :fitted(stretch) }
     }
+  }
+
+  // A stretch that's long enough may have been left with too few points.
+  if curve.stride > 1 and (min_points - 1) * curve.stride > criteria.min_length {
+    return :withheld(:curve_too_thin)
   }
 
   :withheld(diagnose(curve.levels[start..], curve.unrelated_level))

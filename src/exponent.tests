@@ -46,6 +46,16 @@ test "a curve with no exponent says why" {
   expect estimate(curve_of([F64.nan(); 9]), usual) is :withheld(_)
 }
 
+test "a curve is called too short or too thin only if that could hide a stretch" {
+  late = Criteria { earliest: 4, min_length: 4 }
+  expect estimate(curve_of([-5.0; 10]), late) == :withheld(:curve_too_short)
+  expect estimate(curve_of([-5.0; 11]), late) == :withheld(:no_separation)
+
+  thinned = curve_of([-0.2; 9], stride: 2)
+  expect estimate(thinned, Criteria { earliest: 0, min_length: 7 }) == :withheld(:curve_too_thin)
+  expect estimate(thinned, Criteria { earliest: 0, min_length: 8 }) == :withheld(:scattered_at_once)
+}
+
 fn is_fitted(levels: [F64]) -> Bool { estimate(curve_of(levels), usual) is :fitted(_) }
 
 // The claim would hold if every exponent were withheld, so each limit is tried from both sides.

@@ -80,6 +80,7 @@ fn exponent_lines(found: Analysis, interval: F64?) -> List<Text> {
 
 table withholding_reason(reason: exponent.Reason) -> Str {
   :curve_too_short     => "neighbors weren't followed for long enough: see --steps"
+  :curve_too_thin      => "the curve was thinned too much to show a short stretch: lower --steps"
   :scattered_at_once   => "neighbors scatter at once, as they do in noise"
   :no_separation       => "neighbors hardly separate, as in regular motion"
   :no_straight_stretch => "neighbors separate, but not for long at a steady rate"

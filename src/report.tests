@@ -22,6 +22,10 @@ test "every number is reported, and times are in samples even if the curve is th
 test "an exponent that's withheld has a reason, and no rate" {
   (reason, words) = each(
     (exponent.Reason.curve_too_short, "neighbors weren't followed for long enough: see --steps"),
+    (
+      exponent.Reason.curve_too_thin,
+      "the curve was thinned too much to show a short stretch: lower --steps",
+    ),
     (exponent.Reason.scattered_at_once, "neighbors scatter at once, as they do in noise"),
     (exponent.Reason.no_separation, "neighbors hardly separate, as in regular motion"),
     (exponent.Reason.no_straight_stretch, "neighbors separate, but not for long at a steady rate"),
