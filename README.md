@@ -61,8 +61,9 @@ samples, rounding can put its delay well short of a quarter period. Give it `--d
 
 ## What's proved, and what's tested
 Proved for every run that gives a report:
-- **Options.** The analysis that's handed to the report or the JSON was made with the command line's
-  options. Its delay, dimension, window, shortest stretch, horizon and seed are the ones you gave.
+- **Options.** The analysis that's handed to the report or the JSON has the delay, dimension, window,
+  shortest stretch, horizon and seed that you gave. `--steps` and `--max-dimension` reach their
+  stages. That the stages obey those two, and that `--column` and `--skip` work, is only tested.
 - **Defaults.** Otherwise the window is four decorrelation times or four delays, whichever is longer,
   the shortest stretch is four delays and the horizon is one, all by the reported delay.
 - **Neighbors.** False neighbors, the divergence curve, the signal's prediction and each imitation's
@@ -72,7 +73,7 @@ Proved for every run that gives a report:
   own delay, dimension, window and horizon. The rank is 1 plus the number of those that the signal
   didn't beat, so a tie never helps it.
 - **Verdict.** It's "consistent with chaos" exactly when there's an exponent and p ≤ 0.05.
-- **JSON.** The record that's encoded has the analysis's window, shortest stretch, rank and
+- **JSON.** The record that's encoded has the analysis's verdict, window, shortest stretch, rank and
   imitations' errors. It has an exponent just when the analysis does, and `from` and `to` are the
   `elapsed` times of the stretch's ends.
 
@@ -89,7 +90,8 @@ out a panic, or says that an exponent is ever found.
 Only tested:
 - That the neighbors are the nearest, and that each stage works out the right numbers from them.
   These are compared with plain versions that search all pairs.
-- That a stretch which qualifies is found, and how long neighbors are followed.
+- That a stretch which qualifies is found, that the exponent is its slope per sample, the reason
+  that's given if there's none, and how long neighbors are followed.
 - That the decorrelation time, delay, dimension and exponent are right, on the logistic, Hénon and
   Lorenz systems, sine waves and noise.
 - That imitations with different numbers differ, that each has the signal's spectrum, and that linear

@@ -38,7 +38,12 @@ pub data Analysis {
   ranking: Ranking,
 }
 
-pub fn Analysis.verdict(self) -> Verdict { verdict.decide(@estimate, @ranking) }
+pub fn Analysis.verdict(self) -> Verdict {
+  claim (result == :consistent_with_chaos)
+    == (@estimate is :fitted(_) and 20 * @ranking.rank <= @ranking.imitation_errors.size + 1)
+
+  verdict.decide(@estimate, @ranking)
+}
 
 // What the user chose is what's reported, and the defaults come from the reported delay.
 pub spec fn follows_settings(found: Analysis, settings: Settings) -> Bool {
@@ -78,10 +83,11 @@ pub fn analyze(signal: Series, settings: Settings) -> Analysis uses nothing {
   // `Index.new` from here, since the imitations call it in parallel. So each stage has its own.)
   claim never uses Index.new except [dimension.choose, divergence.follow, ranking.rank]
   claim if succeeds and settings.dimension is none {
-    any dimension.choose(_, used_delay, used_window, _) returned chosen {
+    any dimension.choose(_, used_delay, used_window, highest) returned chosen {
       identical(chosen, result.dimension)
         and used_delay == result.delay.samples
         and used_window == result.window
+        and highest == settings.max_dimension
     }
   }
 
@@ -96,10 +102,11 @@ pub fn analyze(signal: Series, settings: Settings) -> Analysis uses nothing {
   }
 
   claim if succeeds {
-    any divergence.follow(followed, used, _) returned made {
+    any divergence.follow(followed, used, used_steps) returned made {
       identical(made, result.divergence)
         and identical(followed, signal)
         and is_reported(used, result)
+        and used_steps == (settings.steps else used_steps)
     }
   }
 

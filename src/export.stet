@@ -38,6 +38,7 @@ data Prediction {
 pub fn text(found: Analysis, interval: F64?) -> Text { "{json.encode(Export(found, interval))}\n" }
 
 fn Export.new(found: Analysis, interval: F64?) -> Export {
+  claim result.verdict == found.verdict()
   claim result.window == found.window and result.min_stretch == found.criteria.min_length
   claim result.prediction.rank == found.ranking.rank
     and identical(result.prediction.imitation_errors, found.ranking.imitation_errors)
