@@ -1,6 +1,15 @@
 # Notes
 
 ## Open questions about the spec
+- **Should a straight stretch be enough for an exponent?** It is, as the spec says. But the regular
+  wave sin(1.3t + 3 sin 0.025t), over 3,000 samples, gets 0.197 per sample and "consistent with
+  chaos". The exponent could also have to hold in higher dimensions, which would lose some real ones.
+- **Should a wild sample or a long flat part be refused?** Both are analyzed without a warning, since
+  either could be real. One -9999 in the Hénon map takes its rank from 1 to 61.
+- **Should a commented-out sample, such as `# 1.5`, count as missing?** It's a comment, so the later
+  samples move up. A time column isn't checked for gaps either.
+- **Should there be an option for the separator?** It's guessed, so `1,25` and `12:00 1,25` are split
+  at the comma, and `--column` would pick half of a number.
 - **How close in time is "too close", and what's a "long enough straight stretch"?** The spec gives
   no numbers. README.md has the ones that were chosen.
 - **What if mutual information has no minimum?** That's so for maps and most noise. The delay is

@@ -32,7 +32,7 @@ and `--skip N` for its header lines. `--interval T` also gives the exponent per 
 
 It exits with 0 after any verdict, with 1 if the samples are damaged, constant or too few, and with
 2 for a wrong option or if it can't read or write. On four cores, 10,000 samples take a few seconds,
-and 100,000 take a minute or so.
+and 100,000 take a minute or so, or many minutes if they're noise and get a dimension near 10.
 
 ## The method
 Lengths of time are in samples. The *decorrelation time* is the first lag at which the
@@ -54,10 +54,17 @@ A stretch is long enough and straight if it:
 - stays within 0.1 of its fitted line, and within 5% of its rise.
 
 Treat the exponent as an estimate. On clean maps it came within about 6% of the published value, and
-on clean flows within about 25%. Noise and coarse rounding lower it. A good rank rejects stationary
-linear noise, but drift or a regular nonlinear oscillation can earn one too, so it doesn't show chaos
-by itself. A noiseless wave has nearly flat mutual information, so if its period is a whole number of
-samples, rounding can put its delay well short of a quarter period. Give it `--delay`.
+on clean flows within about 25%. Noise and coarse rounding lower it.
+
+These can mislead it:
+- **Modulated or growing waves.** A wave whose frequency or size changes can get an exponent and be
+  called consistent with chaos. Plot the signal, and see if the exponent survives `--dimension 10`.
+- **A good rank without chaos.** Drift or a regular oscillation can earn one. So can linear noise,
+  more often than p says, if it's strongly skewed or rings for much of the recording.
+- **Glitches.** Every finite number is a sample. One stand-in for a missing value, such as -9999, can
+  ruin a chaotic signal's rank, and a flat part of the recording lowers its exponent.
+- **Clean waves.** Their mutual information is nearly flat, so if the period is a whole number of
+  samples, the delay can be well short of a quarter period. Give them `--delay`.
 
 ## What's proved, and what's tested
 Proved for every run that gives a report:
