@@ -6,18 +6,6 @@
   chaos". The exponent could also have to hold in higher dimensions, which would lose some real ones.
 - **Should a wild sample or a long flat part be refused?** Both are analyzed without a warning, since
   either could be real. One -9999 in the Hénon map takes its rank from 1 to 61.
-- **Should a commented-out sample, such as `# 1.5`, count as missing?** It's a comment, so the later
-  samples move up. A time column isn't checked for gaps either.
-- **Should there be an option for the separator?** It's guessed, so `1,25` and `12:00 1,25` are split
-  at the comma, and `--column` would pick half of a number.
-- **How close in time is "too close", and what's a "long enough straight stretch"?** The spec gives
-  no numbers. README.md has the ones that were chosen.
-- **What if mutual information has no minimum?** That's so for maps and most noise. The delay is
-  then the decorrelation time, and the report says so.
-- **Does "the same spectrum" also mean the same values?** An imitation can't have both exactly. The
-  spectrum is kept exactly, and the values approximately.
-- **Should a flat divergence curve give an exponent of 0?** It gives none, and the report says that
-  neighbors hardly separate. So an exponent is always positive.
 
 ## Rules that must always hold
 1. Points that are too close together in time are never counted as neighbors.
@@ -48,6 +36,9 @@
   that's given. Thinning counts if it leaves the shortest stretch with fewer than five points.
 - For false neighbors and the divergence curve, a distance counts as at least the smallest step
   between the signal's values, kept between 1e-9 and 0.05 standard deviations.
+- An exponent is always positive. A flat curve gives none, and the report says that neighbors hardly
+  separate.
+- An imitation keeps the signal's spectrum exactly, and its values only approximately.
 - The level of unrelated points comes from random pairs. They aren't neighbors, so the window doesn't
   apply to them.
 - The prediction test and the imitations use a segment whose ends match, typically 90% of the series

@@ -30,6 +30,12 @@ The input is a file or standard input, with one sample on each line. For a table
 and `--skip N` for its header lines. `--interval T` also gives the exponent per unit of time, and
 `--json` prints every curve and every imitation's error. `--help` lists all the options.
 
+Check three things yourself, since the input isn't refused for them:
+- A commented-out sample, such as `# 1.5`, is a comment, so the later samples move up in time.
+- A time column isn't checked for gaps or uneven steps.
+- The separator is guessed, and there's no option for it. A decimal comma can look like one, so
+  `1,25` is two columns, and `--column` would pick half of the number.
+
 It exits with 0 after any verdict, with 1 if the samples are damaged, constant or too few, and with
 2 for a wrong option or if it can't read or write. On four cores, 10,000 samples take a few seconds,
 and 100,000 take a minute or so, or many minutes if they're noise and get a dimension near 10.
