@@ -12,6 +12,11 @@ pub fn sine(length: Size, period: F64) -> List<F64> {
   List.filled_by(length, time => (6.283185307179586 * F64(time) / period).sin())
 }
 
+// A regular wave whose frequency swings. `carrier` and `swing` are in radians per sample.
+pub fn modulated(length: Size, carrier: F64, depth: F64, swing: F64) -> List<F64> {
+  List.filled_by(length, time => (carrier * F64(time) + depth * (swing * F64(time)).sin()).sin())
+}
+
 // Each value is `memory` times the one before it, plus a Gaussian kick.
 pub fn noise(length: Size, memory: F64, seed: Int) -> List<F64> {
   var rng = random.new(seed), value = 0.0
