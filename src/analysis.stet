@@ -61,6 +61,12 @@ spec fn is_reported(embedding: Embedding, found: Analysis) -> Bool {
     and embedding.window == found.window
 }
 
+// Of the points that can be followed that far, each has another outside its window.
+spec fn has_room_for_a_fifth(found: Analysis) -> Bool {
+  span = (found.dimension.coordinates - 1) * found.delay.samples
+  found.samples - span - (found.samples + 4) / 5 > 2 * found.window + 1
+}
+
 // It uses no clock and no fresh randomness, so that a run can be repeated.
 pub fn analyze(signal: Series, settings: Settings) -> Analysis uses nothing {
   claim if succeeds { follows_settings(result, settings) }
@@ -75,6 +81,22 @@ pub fn analyze(signal: Series, settings: Settings) -> Analysis uses nothing {
 
   claim if succeeds and result.estimate is :fitted(stretch) {
     exponent.is_long_and_straight(stretch, result.divergence, result.criteria)
+  }
+
+  // There's no exponent if neighbors come back together within a fifth of the series. If that's too
+  // far to follow them, the reported curve decides.
+  claim if succeeds and result.estimate is :fitted(stretch) {
+    start = stretch.first * result.divergence.stride
+    if has_room_for_a_fifth(result) {
+      any divergence.follow(followed, used, used_steps) returned far {
+        identical(followed, signal)
+          and is_reported(used, result)
+          and used_steps == (signal.values.size + 4) / 5
+          and not exponent.comes_back_together(far, start)
+      }
+    } else {
+      not exponent.comes_back_together(result.divergence, start)
+    }
   }
 
   claim if succeeds { result.ranking.imitation_errors.size == settings.imitations }

@@ -1,3 +1,4 @@
+import random
 import ./export
 import ./neighbors { TooShort }
 import ./report
@@ -96,6 +97,39 @@ test "a clean map isn't blamed for having no exponent if --steps left no room fo
   signal = signals.series_of(signals.henon(5000))
   expect analyze(signal, Settings { ..settings, steps: none }).estimate is :fitted(_)
   expect report.text(analyze(signal, settings), none).contains("--steps")
+}
+
+type Samples = Int where 300 <= it <= 900
+type Steps = Int where 10 <= it <= 200
+
+test "a stretch gives an exponent just if neighbors don't come back together" (
+  length: Samples,
+  steps: Steps?,
+  seed: u16,
+) {
+  var rng = random.new(seed)
+  for _ in 0..4 {
+    wave = signals.modulated(length, 1.0 + rng.float(), 1.0 + rng.float(), 0.05 + 0.1 * rng.float())
+    signal = signals.series_of(wave)
+    settings = Settings { delay: 1, dimension: 3, steps: steps.map(n => n), imitations: 1 }
+    found = analyze(signal, settings)
+    unchecked = exponent.estimate(found.divergence, found.criteria)
+    far = analyze(signal, Settings { ..settings, steps: (length + 4) / 5 }).divergence
+    if unchecked is :fitted(stretch) and largest_fall(far.levels, stretch.first) > 1.5 {
+      expect found.estimate is :withheld(_)
+    } else {
+      expect found.estimate == unchecked
+    }
+  }
+}
+
+fn largest_fall(levels: [F64], first: Int) -> F64 {
+  var largest = 0.0
+  for later in first..levels.size {
+    for earlier in first..later { largest = max(largest, levels[earlier] - levels[later]) }
+  }
+
+  largest
 }
 
 type Small = Int where 1 <= it <= 6

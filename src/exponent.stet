@@ -52,6 +52,15 @@ pub spec fn is_long_and_straight(stretch: Stretch, curve: Curve, criteria: Crite
     }
 }
 
+// This is README.md's rule too. `start` is in samples.
+pub spec fn comes_back_together(curve: Curve, start: Int) -> Bool {
+  any later in 0..curve.levels.size {
+    any earlier in 0..later {
+      earlier * curve.stride >= start and curve.levels[earlier] - curve.levels[later] > 1.5
+    }
+  }
+}
+
 // Takes the longest stretch that qualifies, and the earliest of those.
 pub fn estimate(curve: Curve, criteria: Criteria) -> Estimate {
   require curve.stride >= 1, criteria.earliest >= 0
