@@ -1,9 +1,8 @@
 # Notes
 
 ## Open questions about the spec
-- **Should a straight stretch be enough for an exponent?** It is, as the spec says. But the regular
-  wave sin(1.3t + 3 sin 0.025t), over 3,000 samples, gets 0.197 per sample and "consistent with
-  chaos". The exponent could also have to hold in higher dimensions, which would lose some real ones.
+- **How far were neighbors "followed" on a thinned curve?** The report gives the time of the curve's
+  last level, as the plot does. So 3,001 samples give "within 600 samples", though a fifth is 601.
 - **Should a wild sample or a long flat part be refused?** Both are analyzed without a warning, since
   either could be real. One -9999 in the Hénon map takes its rank from 1 to 61.
 
@@ -15,6 +14,7 @@
 5. Every imitation has the same spectrum as the samples that it's compared with.
 6. A damaged or missing sample is never skipped or guessed, since that would shift time.
 7. The same input, options and seed always give the same report.
+8. No exponent is given if neighbors come back together, by README.md's rule. That check keeps rule 1.
 
 ## Other rules that a user would notice
 - A # alone, or a # and a space, starts a comment on any line, even one that holds a number. Blank
@@ -34,6 +34,8 @@
   over 400 samples is thinned evenly.
 - If there's no exponent and the curve was too short or too thinned to show one, that's the reason
   that's given. Thinning counts if it leaves the shortest stretch with fewer than five points.
+- When neighbors are checked for coming back together, both the higher level and the lower one have
+  to be at or after the stretch's start. A fifth is used even if `--steps` is longer.
 - For false neighbors and the divergence curve, a distance counts as at least the smallest step
   between the signal's values, kept between 1e-9 and 0.05 standard deviations.
 - An exponent is always positive. A flat curve gives none, and the report says that neighbors hardly

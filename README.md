@@ -59,12 +59,19 @@ A stretch is long enough and straight if it:
 - rises by at least 1, and stays at least 1 below the level of unrelated points
 - stays within 0.1 of its fitted line, and within 5% of its rise.
 
+When a stretch qualifies, the neighbors are followed again, as `--steps` of a fifth of the samples,
+rounded up, would follow them. If the series is too short for that, the reported curve is used. If,
+from the stretch's start on, a level of that curve is more than 1.5 below an earlier one, the
+neighbors have *come back together*, as they do in a modulated wave. There's then no exponent, and
+JSON's reason is `neighbors_return`.
+
 Treat the exponent as an estimate. On clean maps it came within about 6% of the published value, and
 on clean flows within about 25%. Noise and coarse rounding lower it.
 
 These can mislead it:
-- **Modulated or growing waves.** A wave whose frequency or size changes can get an exponent and be
-  called consistent with chaos. Plot the signal, and see if the exponent survives `--dimension 10`.
+- **Modulated or growing waves.** A wave whose frequency or size changes can still get an exponent,
+  and be called consistent with chaos, if its pattern doesn't repeat within a fifth of the recording.
+  Plot the signal, and see if the exponent survives `--dimension 10`.
 - **A good rank without chaos.** Drift or a regular oscillation can earn one. So can linear noise,
   more often than p says, if it's strongly skewed or rings for much of the recording.
 - **Glitches.** Every finite number is a sample. One stand-in for a missing value, such as -9999, can
@@ -79,8 +86,9 @@ Proved for every run that gives a report:
   stages. That the stages obey those two, and that `--column` and `--skip` work, is only tested.
 - **Defaults.** Otherwise the window is four decorrelation times or four delays, whichever is longer,
   the shortest stretch is four delays and the horizon is one, all by the reported delay.
-- **Neighbors.** False neighbors, the divergence curve, the signal's prediction and each imitation's
-  all search with the reported window and delay. A search never returns a point inside the window.
+- **Neighbors.** False neighbors, the divergence curve, the check for neighbors that come back
+  together, the signal's prediction and each imitation's all search with the reported window and
+  delay. A search never returns a point inside the window.
 - **Rank.** There's one error for each requested imitation. The nth is that of imitation n of the
   reported seed, made from the samples that the signal was tested on, and predicted with the signal's
   own delay, dimension, window and horizon. The rank is 1 plus the number of those that the signal
@@ -92,7 +100,9 @@ Proved for every run that gives a report:
 
 Proved too, but by way of a check that's made on every run:
 - **Exponent.** There's one only if its stretch meets the five conditions above, for the reported
-  delay, dimension and shortest stretch. Each stretch is checked before it's taken.
+  delay, dimension and shortest stretch. Each stretch is checked before it's taken. Nor is there one
+  if neighbors come back together, on the curve for a fifth of the samples whenever there's room for
+  it, and otherwise on the reported one.
 - **Enough neighbors.** A search returns exactly as many different points as it was asked for, and
   refuses a series only if it's too short to give every point that many. The check is that building
   the search tree lost no point, and the program panics if it did.
@@ -103,10 +113,11 @@ out a panic, or says that an exponent is ever found.
 Only tested:
 - That the neighbors are the nearest, and that each stage works out the right numbers from them.
   These are compared with plain versions that search all pairs.
-- That a stretch which qualifies is found, that the exponent is its slope per sample, the reason
-  that's given if there's none, and how long neighbors are followed.
+- That a stretch which qualifies is found, and gives an exponent if neighbors stay apart, that the
+  exponent is its slope per sample, the reason that's given if there's none, and how long neighbors
+  are followed.
 - That the decorrelation time, delay, dimension and exponent are right, on the logistic, Hénon and
-  Lorenz systems, sine waves and noise.
+  Lorenz systems, sine waves and noise, and that the exponent is on the Rössler system.
 - That imitations with different numbers differ, that each has the signal's spectrum, and that linear
   noise ranks fairly.
 - That every sample is read in order or the input is refused, the text of the report and the JSON,

@@ -3,7 +3,7 @@ import ./delay
 import ./dimension
 import ./divergence { Curve }
 import ./exponent { Criteria, Estimate }
-import ./neighbors { Embedding, Index }
+import ./neighbors { Embedding, Index, TooShort }
 import ./ranking { Ranking }
 import ./series { Series }
 import ./verdict { Verdict }
@@ -62,9 +62,9 @@ spec fn is_reported(embedding: Embedding, found: Analysis) -> Bool {
 }
 
 // Of the points that can be followed that far, each has another outside its window.
-spec fn has_room_for_a_fifth(found: Analysis) -> Bool {
+spec fn has_room_for_a_fifth(samples: Int, found: Analysis) -> Bool {
   span = (found.dimension.coordinates - 1) * found.delay.samples
-  found.samples - span - (found.samples + 4) / 5 > 2 * found.window + 1
+  samples - span - (samples + 4) / 5 > 2 * found.window + 1
 }
 
 // It uses no clock and no fresh randomness, so that a run can be repeated.
@@ -87,7 +87,7 @@ pub fn analyze(signal: Series, settings: Settings) -> Analysis uses nothing {
   // far to follow them, the reported curve decides.
   claim if succeeds and result.estimate is :fitted(stretch) {
     start = stretch.first * result.divergence.stride
-    if has_room_for_a_fifth(result) {
+    if has_room_for_a_fifth(signal.values.size, result) {
       any divergence.follow(followed, used, used_steps) returned far {
         identical(followed, signal)
           and is_reported(used, result)
@@ -123,6 +123,11 @@ pub fn analyze(signal: Series, settings: Settings) -> Analysis uses nothing {
     }
   }
 
+  // Every curve keeps to the window, including the one that isn't reported.
+  claim if succeeds {
+    every divergence.follow(_, used, _) returned _ { is_reported(used, result) }
+  }
+
   claim if succeeds {
     any divergence.follow(followed, used, used_steps) returned made {
       identical(made, result.divergence)
@@ -150,11 +155,20 @@ pub fn analyze(signal: Series, settings: Settings) -> Analysis uses nothing {
     window,
   }
 
-  steps: Int = settings.steps else min(100 * embedding.delay, signal.values.size.ceil_div(5))
+  fifth = signal.values.size.ceil_div(5)
+  steps: Int = settings.steps else min(100 * embedding.delay, fifth)
   curve = divergence.follow(signal, embedding, steps)
   criteria = Criteria {
     earliest: embedding.span() + 1,
     min_length: settings.min_stretch else (4 * embedding.delay),
+  }
+
+  var estimate = exponent.estimate(curve, criteria)
+  if estimate is :fitted(stretch) {
+    far = divergence.follow(signal, embedding, fifth) catch TooShort(_) { curve }
+    if exponent.falls_back(far, stretch.first * curve.stride) {
+      estimate = :withheld(:neighbors_return(far.duration()))
+    }
   }
 
   horizon: Int = settings.horizon else embedding.delay
@@ -167,7 +181,7 @@ pub fn analyze(signal: Series, settings: Settings) -> Analysis uses nothing {
     dimension: dimension_choice,
     divergence: curve,
     criteria,
-    estimate: exponent.estimate(curve, criteria),
+    estimate,
     horizon,
     seed: settings.seed,
     ranking: ranking.rank(signal.values, plan),

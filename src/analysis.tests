@@ -22,6 +22,10 @@ test "the Lorenz system gets its published exponent, within 20%" {
   expect ((exponent_of(signals.lorenz(4000)) else 0.0) / 0.02).is_near(0.906, 0.18)
 }
 
+test "the Rössler system isn't taken for a modulated wave, and gets its exponent within 25%" {
+  expect ((exponent_of(signals.rossler(2000)) else 0.0) / 0.3).is_near(0.071, 0.018)
+}
+
 test "linear noise gets no exponent" {
   expect exponent_of(signals.noise(600, each(0.0, 0.5, 0.9, -0.9), each(1..=2))) is none
 }
@@ -97,6 +101,26 @@ test "a clean map isn't blamed for having no exponent if --steps left no room fo
   signal = signals.series_of(signals.henon(5000))
   expect analyze(signal, Settings { ..settings, steps: none }).estimate is :fitted(_)
   expect report.text(analyze(signal, settings), none).contains("--steps")
+}
+
+// This wave's pattern repeats every 70 samples.
+fn estimate_for_modulated(length: Size, steps: Count, window: CountOrZero) -> Estimate {
+  signal = signals.series_of(signals.modulated(length, 1.3, 1.0, 0.09))
+  found = analyze(signal, Settings { dimension: 3, steps, window, imitations: 1 }) catch _ {
+    panic("too short")
+  }
+
+  found.estimate
+}
+
+test "neighbors are checked for a fifth of the series, rounded up, whatever --steps is" {
+  expect estimate_for_modulated(1001, each(20, 300), 4) == :withheld(:neighbors_return(201))
+}
+
+test "the reported curve is checked if the window leaves no room to follow neighbors for a fifth" {
+  expect estimate_for_modulated(1000, 100, 398) == :withheld(:neighbors_return(200))
+  expect estimate_for_modulated(1000, 100, 399) == :withheld(:neighbors_return(100))
+  expect estimate_for_modulated(1000, 20, 399) is :fitted(_)
 }
 
 type Samples = Int where 300 <= it <= 900

@@ -13,6 +13,9 @@ pub data Curve {
   unrelated_level: F64,  // Points that have nothing to do with each other are this far apart.
 }
 
+// The number of samples after which the last level is reached.
+pub fn Curve.duration(self) -> Int { (@levels.size - 1) * @stride }
+
 const max_intervals = 400
 
 // Follows the pairs for up to `steps` samples. The same pairs make up every level, so that the
@@ -21,6 +24,7 @@ pub fn follow(signal: Series, embedding: Embedding, steps: Int) -> Curve {
   require steps >= 1
 
   claim before Index.new(_, used, _, _) { used == embedding }
+  claim succeeds == (signal.values.size - embedding.span() - steps > 2 * embedding.window + 1)
 
   index = Index(signal.values, embedding, steps, 1)
   count = index.point_count()

@@ -30,6 +30,7 @@ test "a long curve is thinned, and keeps its time scale" {
   samples = signals.lorenz(1000)
   thinned = curve_for(samples, 8, 3, 401)
   expect (thinned.stride, thinned.levels.size) == (2, 201)
+  expect thinned.duration() == 400
 
   // Dropping the last sample leaves the same pairs, and shifts every level by about the same.
   full = curve_for(samples[..999], 8, 3, 400)

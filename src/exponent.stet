@@ -18,11 +18,13 @@ pub type Reason =
   | scattered_at_once
   | no_separation
   | no_straight_stretch
+  | neighbors_return(within: Int)  // They were followed for this many samples.
 
 const min_points = 5
 const min_rise = 1.0  // The distance has to grow by a factor of e.
 const max_deviation = 0.1
 const max_deviation_per_rise = 0.05
+const max_fall = 1.5
 
 // Every curve bends as it nears the level of unrelated points, which would lower the slope.
 const headroom = 1.0
@@ -88,6 +90,22 @@ pub fn estimate(curve: Curve, criteria: Criteria) -> Estimate {
   }
 
   :withheld(diagnose(curve.levels[start..], curve.unrelated_level))
+}
+
+// A wave brings its neighbors back together when its pattern repeats, and chaos doesn't. `start` is
+// in samples, since this curve may be thinned differently from the one that had the stretch.
+pub fn falls_back(curve: Curve, start: Int) -> Bool {
+  claim result == comes_back_together(curve, start)
+
+  for later, level in curve.levels {
+    for earlier in 0..later {
+      if earlier * curve.stride >= start and curve.levels[earlier] - level > max_fall {
+        return true
+      }
+    }
+  }
+
+  false
 }
 
 // Unless the elapsed time grows 2.5 times along a stretch, even a power of time can look straight.

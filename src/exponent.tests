@@ -74,6 +74,20 @@ test is_fitted {
   [-9.0, -8.7, -8.32, -8.1, -7.8]     => false
 }
 
+test "neighbors come back together if a level is more than 1.5 below any earlier one" {
+  expect not falls_back(curve_of([-3.0, -1.0, -2.5, -1.0]), 0)
+  expect falls_back(curve_of([-3.0, -1.0, -2.51, -1.0]), 0)
+  expect falls_back(curve_of([-3.0, -1.0, -1.6, -2.2, -2.8]), 0)
+  expect not falls_back(curve_of([-9.0, -5.0, -1.0]), 0)
+}
+
+test "a fall counts only from the stretch's start on, which is in samples" {
+  thinned = curve_of([-3.0, -1.0, -3.0, -2.0], stride: 3)
+  expect falls_back(thinned, 3)
+  expect not falls_back(thinned, 4)
+  expect not falls_back(thinned, 100)
+}
+
 type Length = Int where 1 <= it <= 20
 type Points = Int where 1 <= it <= 60
 

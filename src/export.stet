@@ -14,7 +14,7 @@ data Export is Json {
   window: Int,
   dimension: dimension.Choice,
   exponent: Exponent?,
-  no_exponent_because: Reason?,
+  no_exponent_because: Text?,
   min_stretch: Int,
   divergence: List<Level>,
   unrelated_level: F64,
@@ -65,7 +65,11 @@ fn Export.new(found: Analysis, interval: F64?) -> Export {
     } else {
       none
     },
-    no_exponent_because: if found.estimate is :withheld(reason) { reason } else { none },
+    no_exponent_because: if found.estimate is :withheld(reason) {
+      reason_name(reason)
+    } else {
+      none
+    },
     min_stretch: found.criteria.min_length,
     divergence: List.filled_by(curve.levels.size, i => Level {
       elapsed: i * curve.stride,
@@ -92,4 +96,14 @@ fn exponent_of(stretch: Stretch, found: Analysis, interval: F64?) -> Exponent {
     from: stretch.first * found.divergence.stride,
     to: stretch.last * found.divergence.stride,
   }
+}
+
+// Every reason is a plain string in JSON, even one that holds a number.
+table reason_name(reason: Reason) -> Str {
+  :curve_too_short     => "curve_too_short"
+  :curve_too_thin      => "curve_too_thin"
+  :scattered_at_once   => "scattered_at_once"
+  :no_separation       => "no_separation"
+  :no_straight_stretch => "no_straight_stretch"
+  :neighbors_return(_) => "neighbors_return"
 }

@@ -23,3 +23,17 @@ test "there's no exponent per unit of time without an interval" {
   expect text(fixtures.thinned_analysis(), none)
     .contains(`"exponent":{"per_sample":0.05,"from":10,"to":50}`)
 }
+
+test "a reason is exported by its name alone" {
+  (reason, name) = each(
+    (Reason.curve_too_short, "curve_too_short"),
+    (Reason.curve_too_thin, "curve_too_thin"),
+    (Reason.scattered_at_once, "scattered_at_once"),
+    (Reason.no_separation, "no_separation"),
+    (Reason.no_straight_stretch, "no_straight_stretch"),
+    (Reason.neighbors_return(180), "neighbors_return"),
+  )
+
+  found = Analysis { ..fixtures.thinned_analysis(), estimate: :withheld(reason) }
+  expect text(found, none).contains("\"no_exponent_because\":\"{name}\",")
+}

@@ -85,6 +85,14 @@ test "a modulated wave isn't called chaotic" with scenarios {
   })
 }
 
+test "a series that's too short to check for a fifth of it keeps its exponent" with scenarios {
+  with_tool(() => {
+    input = signals.as_input(signals.henon(1000))
+    result = run_command("--steps 20 --window 420 --imitations 19", input: input)
+    expect result.exit_code == 0 and result.stdout.contains("Verdict     consistent with chaos\n")
+  })
+}
+
 test "JSON has the exponent and every imitation's error" with scenarios {
   with_tool(() => {
     found = json.parse(henon_report("--json --interval 0.5", imitations: 3))

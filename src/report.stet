@@ -58,7 +58,11 @@ fn dimension_lines(choice: dimension.Choice) -> List<Text> {
 fn exponent_lines(found: Analysis, interval: F64?) -> List<Text> {
   match found.estimate {
     :withheld(reason) => [
-      "none, as no straight, rising stretch lasts {samples(found.criteria.min_length)} or more",
+      if reason is :neighbors_return(within) {
+        "none, as neighbors separate but come back together within {samples(within)}"
+      } else {
+        "none, as no straight, rising stretch lasts {samples(found.criteria.min_length)} or more"
+      },
       "({withholding_reason(reason)})",
     ]
     :fitted(stretch) => {
@@ -84,6 +88,7 @@ table withholding_reason(reason: exponent.Reason) -> Str {
   :scattered_at_once   => "neighbors scatter at once, as they do in noise"
   :no_separation       => "neighbors hardly separate, as in regular motion"
   :no_straight_stretch => "neighbors separate, but not for long at a steady rate"
+  :neighbors_return(_) => "as in a modulated wave"
 }
 
 fn prediction_lines(found: Analysis) -> List<Text> {

@@ -57,6 +57,20 @@ pub fn lorenz(length: Size) -> List<F64> {
   })
 }
 
+// The Rössler system's x, every 0.3 time units. It's chaotic, though it looks like a modulated
+// wave.
+pub fn rossler(length: Size) -> List<F64> {
+  var x = 1.0, y = 1.0, z = 0.0
+  after_settling(length, () => {
+    for _ in 0..300 {
+      (dx, dy, dz) = (-y - z, x + 0.2 * y, 0.2 + z * (x - 5.7))
+      (x, y, z) = (x + 0.001 * dx, y + 0.001 * dy, z + 0.001 * dz)
+    }
+
+    x
+  })
+}
+
 fn after_settling(length: Size, next: fn() -> F64) -> List<F64> {
   for _ in 0..500 { _ = next() }
   List.filled_by(length, _ => next())
