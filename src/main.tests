@@ -111,6 +111,26 @@ test "JSON has a reason in place of an exponent that's withheld" with scenarios 
   })
 }
 
+// Returns what's printed between the verdict's two lines and the blank line above the plot.
+fn warnings_in(result: CommandResult) -> List<Text> {
+  expect (result.exit_code, result.stderr) == (0, "")
+  lines = result.stdout.lines()
+  verdict = lines.find_where(line => line.starts_with("Verdict ")) else panic("there's no verdict")
+  blank = lines.find_where(line => line.is_empty()) else panic("there's no plot")
+  lines[verdict + 2..blank].map(line => "{line}")
+}
+
+test "a glitch is analyzed, with a warning" with scenarios {
+  with_tool(() => {
+    var values = signals.henon(1000)
+    values[499] = -9999.0
+    result = run_command("--imitations 19", input: signals.as_input(values))
+    expect warnings_in(result)
+      == ["Warning     wild samples: 1, the first at sample 500 (they can ruin the rank)"]
+    expect result.stdout.contains("Samples     1000\n") and not result.stdout.contains(" 1 of 20 ")
+  })
+}
+
 test "the window is never shrunk to fit a short series" with scenarios {
   with_tool(() => {
     result = run_command("--window 250", input: signals.as_input(signals.henon(500)))
