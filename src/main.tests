@@ -1,5 +1,6 @@
 // These tests run the real main on a simulated machine.
 import json
+import random
 import server/scenarios { CommandResult, run_command }
 import ./signals
 
@@ -128,6 +129,45 @@ test "a glitch is analyzed, with a warning" with scenarios {
     expect warnings_in(result)
       == ["Warning     wild samples: 1, the first at sample 500 (they can ruin the rank)"]
     expect result.stdout.contains("Samples     1000\n") and not result.stdout.contains(" 1 of 20 ")
+  })
+}
+
+// With these, a dozen samples are enough for a report.
+const undemanding = "--delay 1 --dimension 1 --window 0 --imitations 1"
+
+type Length = Int where 20 <= it <= 130
+
+// The rule is worked out in whole counts, which are then written in some unit. There are so few
+// values that the range often has no width, and a sample is often right on the limit.
+test "a sample is called wild just if it's far outside the range, in any unit" (
+  length: Length,
+  seed: u16,
+) with scenarios {
+  var rng = random.new(seed)
+  (base, levels) = (rng.below(201) - 100, 1 + rng.below(4))
+  var counts = List.filled_by(length, _ => base + rng.below(levels))
+  for _ in 0..1 + rng.below(8) { counts[rng.below(length)] = base + rng.below(41) - 20 }
+
+  if counts.min() == counts.max() { return }  // That's refused.
+
+  rest = counts.sorted()[length / 20..length - length / 20]
+  (low, high) = (rest[0], rest[rest.size - 1])
+  wild = List
+    .filled_by(length, at => at + 1)
+    .filter(number => max(low - counts[number - 1], counts[number - 1] - high) > 5 * (high - low))
+
+  power = each(0, -1, -320, 306)
+  input = counts.map(count => "{count}e{power}\n").join("")
+  with_tool(() => {
+    printed = warnings_in(run_command(undemanding, input: input))
+    exported = run_command("{undemanding} --json", input: input).stdout
+    if wild.first() is some(first) {
+      expect printed.first()
+        == "Warning     wild samples: {wild.size}, the first at sample {first} (they can ruin the rank)"
+      expect exported.contains("\"wild_samples\":\{\"count\":{wild.size},\"first\":{first}}")
+    } else {
+      expect not printed.join("").contains("wild") and not exported.contains("wild")
+    }
   })
 }
 
