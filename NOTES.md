@@ -3,8 +3,6 @@
 ## Open questions about the spec
 - **How far were neighbors "followed" on a thinned curve?** The report gives the time of the curve's
   last level, as the plot does. So 3,001 samples give "within 600 samples", though a fifth is 601.
-- **Should a wild sample or a long flat part be refused?** Both are analyzed without a warning, since
-  either could be real. One -9999 in the Hénon map takes its rank from 1 to 61.
 
 ## Rules that must always hold
 1. Points that are too close together in time are never counted as neighbors.
@@ -15,6 +13,7 @@
 6. A damaged or missing sample is never skipped or guessed, since that would shift time.
 7. The same input, options and seed always give the same report.
 8. No exponent is given if neighbors come back together, by README.md's rule. That check keeps rule 1.
+9. A warning is given exactly when its rule is met, and never changes a number or the verdict.
 
 ## Other rules that a user would notice
 - A # alone, or a # and a space, starts a comment on any line, even one that holds a number. Blank
@@ -45,6 +44,8 @@
   apply to them.
 - The prediction test and the imitations use a segment whose ends match, typically 90% of the series
   or more. The report counts its samples from 1, and JSON's `segment.start` counts from 0.
+- Whether a sample is wild is worked out exactly, in decimal, so 1.3 is just five widths above the
+  range from 0.1 to 0.3. A sample with over 15 digits may have been rounded as it was read.
 - Prediction errors are compared to six decimal places.
 - p is the rank divided by one more than the number of imitations. With fewer than 19 imitations,
   the verdict is always inconclusive.

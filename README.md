@@ -75,9 +75,21 @@ These can mislead it:
 - **A good rank without chaos.** Drift or a regular oscillation can earn one. So can linear noise,
   more often than p says, if it's strongly skewed or rings for much of the recording.
 - **Glitches.** Every finite number is a sample. One stand-in for a missing value, such as -9999, can
-  ruin a chaotic signal's rank, and a flat part of the recording lowers its exponent.
+  ruin a chaotic signal's rank, and a flat part of the recording lowers its exponent. There's a
+  warning only if the fault meets a rule below.
 - **Clean waves.** Their mutual information is nearly flat, so if the period is a whole number of
   samples, the delay can be well short of a quarter period. Give them `--delay`.
+
+## Warnings
+A fault in the recording could be real, so it's analyzed like the rest, and the exit code stays 0. A
+warning follows the verdict. It judges the samples as they were read, and numbers samples, not
+lines, from 1. JSON has a field for each warning that's given.
+
+    Warning     wild samples: 1, the first at sample 1500 (they can ruin the rank)
+
+- **Wild samples.** Of n samples, the lowest n/20 and the highest n/20, rounded down, are set aside.
+  A sample is wild if it's outside the range of the rest by more than five times that range's width,
+  even if that's 0. JSON has `wild_samples`, with `count` and `first`.
 
 ## What's proved, and what's tested
 Proved for every run that gives a report:
@@ -94,9 +106,11 @@ Proved for every run that gives a report:
   own delay, dimension, window and horizon. The rank is 1 plus the number of those that the signal
   didn't beat, so a tie never helps it.
 - **Verdict.** It's "consistent with chaos" exactly when there's an exponent and p ≤ 0.05.
+- **Warnings.** Those that are handed to the report or the JSON were found in the samples as they were
+  read. The analysis is made from all the same samples, and isn't given the warnings.
 - **JSON.** The record that's encoded has the analysis's verdict, window, shortest stretch, rank and
-  imitations' errors. It has an exponent just when the analysis does, and `from` and `to` are the
-  `elapsed` times of the stretch's ends.
+  imitations' errors, and the warnings. It has an exponent just when the analysis does, and `from`
+  and `to` are the `elapsed` times of the stretch's ends.
 
 Proved too, but by way of a check that's made on every run:
 - **Exponent.** There's one only if its stretch meets the five conditions above, for the reported
@@ -118,6 +132,7 @@ Only tested:
   are followed.
 - That the decorrelation time, delay, dimension and exponent are right, on the logistic, Hénon and
   Lorenz systems, sine waves and noise, and that the exponent is on the Rössler system.
+- That a sample is called wild exactly when it meets the rule, in any unit.
 - That imitations with different numbers differ, that each has the signal's spectrum, and that linear
   noise ranks fairly.
 - That every sample is read in order or the input is refused, the text of the report and the JSON,

@@ -3,6 +3,7 @@ import ./export
 import ./neighbors { TooShort }
 import ./report
 import ./signals
+import ./warnings { Warnings }
 
 fn exponent_of(samples: [F64]) -> F64? {
   found = analyze(signals.series_of(samples), Settings { imitations: 1 }) catch _ {
@@ -100,7 +101,7 @@ test "a clean map isn't blamed for having no exponent if --steps left no room fo
 
   signal = signals.series_of(signals.henon(5000))
   expect analyze(signal, Settings { ..settings, steps: none }).estimate is :fitted(_)
-  expect report.text(analyze(signal, settings), none).contains("--steps")
+  expect report.text(analyze(signal, settings), Warnings {}, none).contains("--steps")
 }
 
 // This wave's pattern repeats every 70 samples.
@@ -165,7 +166,8 @@ test "any series is either analyzed in full or refused as too short" (
   count: Small,
 ) {
   finite = samples.filter(sample => sample.is_finite()).first_items(20)
-  signal = Series(List.filled(repeats, copy finite).flat_map(part => part)) catch _ { return }
+  values = List.filled(repeats, copy finite).flat_map(part => part)
+  signal = Series(values) catch _ { return }
   settings = Settings {
     delay: given[0].map(n => n),
     dimension: given[1].map(n => n),
@@ -180,10 +182,11 @@ test "any series is either analyzed in full or refused as too short" (
     return
   }
 
+  warned = warnings.find(values)
   expect found.ranking.places() == count + 1
   expect found.ranking.imitation_errors.all(error => error.is_finite())
-  expect report.text(found, 1.0).contains("Verdict")
-  expect export.text(found, 1.0).contains("verdict")
+  expect report.text(found, warned, 1.0).contains("Verdict")
+  expect export.text(found, warned, 1.0).contains("verdict")
 }
 
 test "the largest settings are refused, and don't overflow" {

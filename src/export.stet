@@ -6,6 +6,7 @@ import ./dimension
 import ./exponent { Reason, Stretch }
 import ./imitations { Segment }
 import ./verdict { Verdict }
+import ./warnings { Warnings, WildSamples }
 
 data Export is Json {
   verdict: Verdict,
@@ -19,6 +20,7 @@ data Export is Json {
   divergence: List<Level>,
   unrelated_level: F64,
   prediction: Prediction,
+  wild_samples: WildSamples?,
 }
 
 data Exponent { per_sample: F64, per_time_unit: F64?, from: Int, to: Int }
@@ -35,14 +37,17 @@ data Prediction {
 }
 
 // `interval` is the time between samples, if the user gave it.
-pub fn text(found: Analysis, interval: F64?) -> Text { "{json.encode(Export(found, interval))}\n" }
+pub fn text(found: Analysis, warned: Warnings, interval: F64?) -> Text {
+  "{json.encode(Export(found, warned, interval))}\n"
+}
 
-fn Export.new(found: Analysis, interval: F64?) -> Export {
+fn Export.new(found: Analysis, warned: Warnings, interval: F64?) -> Export {
   claim result.verdict == found.verdict()
   claim result.window == found.window and result.min_stretch == found.criteria.min_length
   claim result.prediction.rank == found.ranking.rank
     and identical(result.prediction.imitation_errors, found.ranking.imitation_errors)
   claim (result.exponent is none) == (found.estimate is :withheld(_))
+  claim result.wild_samples == warned.wild_samples
 
   // A reader finds the fitted stretch by looking up `from` and `to` in the exported curve.
   claim if found.estimate is :fitted(stretch)
@@ -85,6 +90,7 @@ fn Export.new(found: Analysis, interval: F64?) -> Export {
       seed: found.seed,
       segment: ranking.segment,
     },
+    wild_samples: warned.wild_samples,
   }
 }
 

@@ -8,6 +8,7 @@ import ./neighbors
 import ./report
 import ./samples
 import ./series { Series }
+import ./warnings { Warnings }
 
 type Interval = F64 where 1e-100 <= it <= 1e100, "must be from 1e-100 to 1e100"
 
@@ -46,14 +47,29 @@ fn Options.settings(self) -> Settings {
 }
 
 // The analysis that's printed is the one that was made with the command line's options.
-claim before report.text(found, interval) { is_as_asked(found, interval) }
-claim before export.text(found, interval) { is_as_asked(found, interval) }
+claim before report.text(found, _, interval) { is_as_asked(found, interval) }
+claim before export.text(found, _, interval) { is_as_asked(found, interval) }
+
+// The warnings and the analysis are both made from all the samples, just as they were read.
+claim before report.text(found, warned, _) { are_of_the_input(found, warned) }
+claim before export.text(found, warned, _) { are_of_the_input(found, warned) }
 
 spec fn is_as_asked(found: Analysis, interval: F64?) -> Bool {
   any cli.read<Options> returned options {
     identical(interval, options.interval) and any analysis.analyze(_, settings) returned made {
       identical(made, found) and has_options(settings, options)
     }
+  }
+}
+
+spec fn are_of_the_input(found: Analysis, warned: Warnings) -> Bool {
+  any samples.parse returned parsed {
+    (any warnings.find(judged) returned given { given == warned and identical(judged, parsed[..]) })
+      and any Series.new(values) returned signal {
+        identical(values, parsed[..]) and any analysis.analyze(analyzed, _) returned made {
+          identical(analyzed, signal) and identical(made, found)
+        }
+      }
   }
 }
 
@@ -72,12 +88,13 @@ spec fn has_options(settings: Settings, options: Options) -> Bool {
 fn run(options: Options) {
   input = io.reader_or_stdin(options.file?.path()).read_all()
   layout = samples.Layout { column: options.column, skip: options.skip }
-  signal = Series(samples.parse(input, layout))
-  found = analysis.analyze(signal, options.settings())
+  values = samples.parse(input, layout)
+  found = analysis.analyze(Series(values), options.settings())
+  warned = warnings.find(values)
   output = if options.json {
-    export.text(found, options.interval)
+    export.text(found, warned, options.interval)
   } else {
-    report.text(found, options.interval)
+    report.text(found, warned, options.interval)
   }
 
   io.write_stdout(output)

@@ -6,9 +6,10 @@ import ./dimension
 import ./exponent
 import ./plot
 import ./verdict { Verdict }
+import ./warnings { Warnings }
 
 // `interval` is the time between samples, if the user gave it.
-pub fn text(found: Analysis, interval: F64?) -> Text {
+pub fn text(found: Analysis, warned: Warnings, interval: F64?) -> Text {
   [
     entry("Samples", ["{found.samples}"]),
     entry("Delay", ["{samples(found.delay.samples)} ({delay_reason(found.delay.basis)})"]),
@@ -18,6 +19,7 @@ pub fn text(found: Analysis, interval: F64?) -> Text {
     entry("Prediction", prediction_lines(found)),
     entry("Rank", [rank_line(found)]),
     entry("Verdict", [conclusion(found.verdict()), "({grounds(found.verdict())})"]),
+    warning_entries(warned),
     "\n" + plot.draw(found.divergence, found.estimate),
   ].join("")
 }
@@ -122,6 +124,17 @@ table grounds(reached: Verdict) -> Str {
   :exponent_without_structure => "it doesn't clearly beat its imitations, so distrust the exponent"
   :no_evidence                => "linear noise or a plain oscillation could rank as well"
   :too_few_imitations         => "it takes 19 imitations or more to reach p = 0.05"
+}
+
+fn warning_entries(warned: Warnings) -> Text {
+  var lines = List<Text>()
+  if warned.wild_samples is some(wild) {
+    lines.push(
+      "wild samples: {wild.count}, the first at sample {wild.first} (they can ruin the rank)"
+    )
+  }
+
+  lines.map(line => entry("Warning", [line])).join("")
 }
 
 fn three_digits(number: F64) -> Text { printf.format_double(number, 'g', 3) }

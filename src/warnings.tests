@@ -1,0 +1,25 @@
+// Of these 40 samples, two are set aside at each end. The given ones come last.
+fn wild_among(low: F64, high: F64, given: [F64]) -> WildSamples? {
+  wild_samples(List.filled_by(40 - given.size, at => if at % 2 == 0 { low } else { high }) + given)
+}
+
+test "a sample that's just five widths outside the range isn't wild" {
+  expect wild_among(0.1, 0.3, [1.3, -0.9]) is none
+  expect wild_among(0.1, 0.3, [1.300000000000001, -0.900000000000001])
+    == WildSamples { count: 2, first: 39 }
+}
+
+test "any sample outside a range of no width is wild" {
+  expect wild_among(0.0, -0.0, [5e-324]) == WildSamples { count: 1, first: 40 }
+}
+
+test "the largest samples don't overflow" {
+  expect wild_among(-1.7e308, -1.2e308, [1.7e308]) == WildSamples { count: 1, first: 40 }
+  expect wild_among(-1.7e308, -1.1e308, [1.7e308]) is none
+}
+
+test "glitches stretch the range once there are more than a twentieth at one end" {
+  expect wild_among(0.0, 1.0, [99.0, 99.0]) == WildSamples { count: 2, first: 39 }
+  expect wild_among(0.0, 1.0, [99.0, 99.0, 99.0]) is none
+  expect wild_samples(List.filled(18, 0.0) + [99.0]) is none
+}
