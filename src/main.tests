@@ -132,6 +132,23 @@ test "a glitch is analyzed, with a warning" with scenarios {
   })
 }
 
+// Holds the samples from `first` to `last`, counting from 1, at the first one's value.
+fn stuck(take values: List<F64>, first: Int, last: Int) -> List<F64> {
+  held = values[first - 1]
+  values[first..last].fill(held)
+  values
+}
+
+test "a stuck sensor is analyzed, with a warning" with scenarios {
+  with_tool(() => {
+    input = signals.as_input(stuck(signals.henon(1000), 301, 350))
+    result = run_command("--imitations 19", input: input)
+    expect warnings_in(result)
+      == ["Warning     samples 301 to 350 are all the same (this can distort the exponent)"]
+    expect result.stdout.contains("Verdict     consistent with chaos\n")
+  })
+}
+
 // With these, a dozen samples are enough for a report.
 const undemanding = "--delay 1 --dimension 1 --window 0 --imitations 1"
 
