@@ -188,6 +188,43 @@ test "a sample is called wild just if it's far outside the range, in any unit" (
   })
 }
 
+type LongerLength = Int where 60 <= it <= 500
+
+// The runs are near both limits, and often tie or lie at an end of the series.
+test "the first of the longest runs is reported just if it's long enough" (
+  length: LongerLength,
+  seed: u16,
+) with scenarios {
+  var rng = random.new(seed), values = signals.henon(length)
+  for _ in 0..rng.below(4) {
+    size = 18 + rng.below(8)
+    first = [1, length - size + 1, 1 + rng.below(length - size)][rng.below(3)]
+    values = stuck(values, first, first + size - 1)
+  }
+
+  var start = 0, longest = 0
+  for at in 0..length {
+    size = values[at..].find_where(value => value != values[at]) else (length - at)
+    if size > longest { (start, longest) = (at, size) }
+  }
+
+  if longest == length { return }  // That's refused.
+
+  input = signals.as_input(values)
+  with_tool(() => {
+    printed = warnings_in(run_command(undemanding, input: input))
+    exported = run_command("{undemanding} --json", input: input).stdout
+    if longest >= 20 and F64(longest) >= F64(length) / 20.0 {
+      (from, to) = (start + 1, start + longest)
+      expect printed.last()
+        == "Warning     samples {from} to {to} are all the same (this can distort the exponent)"
+      expect exported.contains("\"flat_part\":\{\"first\":{from},\"last\":{to}}")
+    } else {
+      expect not printed.join("").contains("the same") and not exported.contains("flat_part")
+    }
+  })
+}
+
 test "the window is never shrunk to fit a short series" with scenarios {
   with_tool(() => {
     result = run_command("--window 250", input: signals.as_input(signals.henon(500)))
