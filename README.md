@@ -86,10 +86,14 @@ warning follows the verdict. It judges the samples as they were read, and number
 lines, from 1. JSON has a field for each warning that's given.
 
     Warning     wild samples: 1, the first at sample 1500 (they can ruin the rank)
+    Warning     samples 1001 to 1600 are all the same (this can distort the exponent)
 
 - **Wild samples.** Of n samples, the lowest n/20 and the highest n/20, rounded down, are set aside.
   A sample is wild if it's outside the range of the rest by more than five times that range's width,
   even if that's 0. JSON has `wild_samples`, with `count` and `first`.
+- **A flat part.** This is the longest run of consecutive equal samples, and the earliest of those, if
+  it has at least 20 samples and at least a twentieth of them all. JSON has `flat_part`, with `first`
+  and `last`.
 
 ## What's proved, and what's tested
 Proved for every run that gives a report:
@@ -107,7 +111,8 @@ Proved for every run that gives a report:
   didn't beat, so a tie never helps it.
 - **Verdict.** It's "consistent with chaos" exactly when there's an exponent and p ≤ 0.05.
 - **Warnings.** Those that are handed to the report or the JSON were found in the samples as they were
-  read. The analysis is made from all the same samples, and isn't given the warnings.
+  read. The analysis is made from all the same samples, and isn't given the warnings. A flat part is
+  found exactly when its rule is met, and it's the run that the rule names.
 - **JSON.** The record that's encoded has the analysis's verdict, window, shortest stretch, rank and
   imitations' errors, and the warnings. It has an exponent just when the analysis does, and `from`
   and `to` are the `elapsed` times of the stretch's ends.

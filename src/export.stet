@@ -6,7 +6,7 @@ import ./dimension
 import ./exponent { Reason, Stretch }
 import ./imitations { Segment }
 import ./verdict { Verdict }
-import ./warnings { Warnings, WildSamples }
+import ./warnings { FlatPart, Warnings, WildSamples }
 
 data Export is Json {
   verdict: Verdict,
@@ -21,6 +21,7 @@ data Export is Json {
   unrelated_level: F64,
   prediction: Prediction,
   wild_samples: WildSamples?,
+  flat_part: FlatPart?,
 }
 
 data Exponent { per_sample: F64, per_time_unit: F64?, from: Int, to: Int }
@@ -47,7 +48,7 @@ fn Export.new(found: Analysis, warned: Warnings, interval: F64?) -> Export {
   claim result.prediction.rank == found.ranking.rank
     and identical(result.prediction.imitation_errors, found.ranking.imitation_errors)
   claim (result.exponent is none) == (found.estimate is :withheld(_))
-  claim result.wild_samples == warned.wild_samples
+  claim result.wild_samples == warned.wild_samples and result.flat_part == warned.flat_part
 
   // A reader finds the fitted stretch by looking up `from` and `to` in the exported curve.
   claim if found.estimate is :fitted(stretch)
@@ -91,6 +92,7 @@ fn Export.new(found: Analysis, warned: Warnings, interval: F64?) -> Export {
       segment: ranking.segment,
     },
     wild_samples: warned.wild_samples,
+    flat_part: warned.flat_part,
   }
 }
 

@@ -149,6 +149,32 @@ test "a stuck sensor is analyzed, with a warning" with scenarios {
   })
 }
 
+test "warnings number samples and not lines, and wild samples come first" with scenarios {
+  with_tool(() => {
+    var counts = stuck(signals.henon(1000), 101, 160).map(value => (10000.0 * value).round())
+    (counts[600], counts[700]) = (200000.0, -200000.0)
+    var input = "time,counts\n# a comment\n"
+    for time, count in counts { input.add("{time},{count}\n") }
+    expect warnings_in(run_command("--skip 1 --column 2 --imitations 19", input: input)) == [
+      "Warning     wild samples: 2, the first at sample 601 (they can ruin the rank)",
+      "Warning     samples 101 to 160 are all the same (this can distort the exponent)",
+    ]
+  })
+}
+
+test "faults that fall just short of a rule get no warning" with scenarios {
+  with_tool(() => {
+    var counts = stuck(signals.henon(1000), 301, 349).map(value => (10000.0 * value).round())
+
+    // The glitches are put beyond the rest first, so that moving them won't change the range.
+    (counts[600], counts[700]) = (20000.0, -20000.0)
+    (low, high) = (counts.sorted_by(count => count)[50], counts.sorted_by(count => count)[949])
+    (counts[600], counts[700]) = (high + 5.0 * (high - low), low - 5.0 * (high - low))
+    values = each(counts, stuck(signals.henon(200), 51, 69))
+    expect warnings_in(run_command("--imitations 19", input: signals.as_input(values))) == []
+  })
+}
+
 // With these, a dozen samples are enough for a report.
 const undemanding = "--delay 1 --dimension 1 --window 0 --imitations 1"
 

@@ -134,6 +134,12 @@ fn warning_entries(warned: Warnings) -> Text {
     )
   }
 
+  if warned.flat_part is some(flat) {
+    lines.push(
+      "samples {flat.first} to {flat.last} are all the same (this can distort the exponent)"
+    )
+  }
+
   lines.map(line => entry("Warning", [line])).join("")
 }
 

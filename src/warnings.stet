@@ -2,17 +2,30 @@
 // they're only reported. Samples are numbered from 1.
 import big { Integer }
 
-pub data Warnings { wild_samples: WildSamples? = none }
+pub data Warnings { wild_samples: WildSamples? = none, flat_part: FlatPart? = none }
 pub data WildSamples { count: Int, first: Int }
+pub data FlatPart { first: Int, last: Int }
 
 // A sample is wild if it's outside the range of most samples by more than this many widths.
 const wild_widths = 5
+
+const min_flat_samples = 20
 
 // Takes the samples as they were read, since standardizing them rounds. They have to be finite.
 pub fn find(samples: [F64]) -> Warnings {
   require not samples.is_empty()
 
-  Warnings { wild_samples: wild_samples(samples) }
+  // There's a warning just if some run is long enough, and it names the first of the longest.
+  claim if result.flat_part is some(flat) {
+    is_first_longest_run(samples, flat.first - 1, flat.last)
+      and is_long_enough(samples, flat.last - flat.first + 1)
+  } else {
+    every start: Int, end: Int {
+      not (is_run(samples, start, end) and is_long_enough(samples, end - start))
+    }
+  }
+
+  Warnings { wild_samples: wild_samples(samples), flat_part: flat_part(samples) }
 }
 
 fn wild_samples(samples: [F64]) -> WildSamples? {
@@ -35,4 +48,50 @@ fn wild_samples(samples: [F64]) -> WildSamples? {
 fn exact(sample: F64) -> Integer {
   (digits, power) = sample.decimal_digits() else panic("samples are finite")
   Integer.from_int(10).pow(power + 400).mul_int(digits)
+}
+
+fn flat_part(samples: [F64]) -> FlatPart? {
+  (start, end) = longest_run(samples)
+  if end - start < max(min_flat_samples, samples.size.ceil_div(20)) { return none }
+  FlatPart { first: start + 1, last: end }
+}
+
+// Returns the range of its indexes.
+fn longest_run(samples: [F64]) -> (Int, Int) {
+  require not samples.is_empty()
+
+  claim is_first_longest_run(samples, result.0, result.1)
+
+  var best_start = 0, best_end = 1, start = 0
+  for at in 1..samples.size {
+    invariant is_run(samples, start, at) and (start == 0 or samples[start] != samples[start - 1])
+    invariant is_run(samples, best_start, best_end) and best_end <= at
+    invariant every from: Int, to: Int {
+      if to <= at and is_run(samples, from, to) {
+        to - from < best_end - best_start
+          or (to - from == best_end - best_start and best_start <= from)
+      }
+    }
+
+    if samples[at] != samples[at - 1] { start = at }
+    if at + 1 - start > best_end - best_start { (best_start, best_end) = (start, at + 1) }
+  }
+
+  (best_start, best_end)
+}
+
+spec fn is_run(samples: [F64], start: Int, end: Int) -> Bool {
+  0 <= start < end <= samples.size and every i in start + 1..end { samples[i] == samples[i - 1] }
+}
+
+spec fn is_first_longest_run(samples: [F64], start: Int, end: Int) -> Bool {
+  is_run(samples, start, end) and every from: Int, to: Int {
+    if is_run(samples, from, to) {
+      to - from < end - start or (to - from == end - start and start <= from)
+    }
+  }
+}
+
+spec fn is_long_enough(samples: [F64], length: Int) -> Bool {
+  length >= 20 and 20 * length >= samples.size
 }

@@ -23,3 +23,16 @@ test "glitches stretch the range once there are more than a twentieth at one end
   expect wild_among(0.0, 1.0, [99.0, 99.0, 99.0]) is none
   expect wild_samples(List.filled(18, 0.0) + [99.0]) is none
 }
+
+// The series ends with a run of zeros, which have both signs.
+fn flat_among(length: Size, run: Size) -> FlatPart? {
+  flat_part(List.filled_by(length, at => F64(max(length - run - at, 0)) * [1.0, -1.0][at % 2]))
+}
+
+test flat_among {
+  200, 19  => none
+  200, 20  => FlatPart { first: 181, last: 200 }
+  1000, 49 => none
+  1000, 50 => FlatPart { first: 951, last: 1000 }
+  1001, 50 => none
+}

@@ -23,6 +23,12 @@ if taskset -c 0 true 2> /dev/null; then
   cmp all_cores one_core
 fi
 
+# A glitch and a stuck sensor are pointed out.
+awk 'NR == 1500 { $0 = -9999 } 1' henon.txt | "$PROGRAM" > out
+expect_text out 'Warning     wild samples: 1, the first at sample 1500 (they can ruin the rank)'
+awk 'NR == 1001 { held = $0 } NR > 1001 && NR <= 1600 { $0 = held } 1' henon.txt | "$PROGRAM" > out
+expect_text out 'Warning     samples 1001 to 1600 are all the same (this can distort the exponent)'
+
 # Noise that's long and correlated is the neighbor search's hardest case.
 awk 'BEGIN {
   seed = 1
