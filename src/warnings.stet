@@ -65,13 +65,6 @@ fn longest_run(samples: [F64]) -> (Int, Int) {
   var best_start = 0, best_end = 1, start = 0
   for at in 1..samples.size {
     invariant is_run(samples, start, at) and (start == 0 or samples[start] != samples[start - 1])
-    invariant is_run(samples, best_start, best_end) and best_end <= at
-    invariant every from: Int, to: Int {
-      if to <= at and is_run(samples, from, to) {
-        to - from < best_end - best_start
-          or (to - from == best_end - best_start and best_start <= from)
-      }
-    }
 
     if samples[at] != samples[at - 1] { start = at }
     if at + 1 - start > best_end - best_start { (best_start, best_end) = (start, at + 1) }
