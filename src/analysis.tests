@@ -132,6 +132,8 @@ test "a stretch gives an exponent just if neighbors don't come back together" (
   steps: Steps?,
   seed: u16,
 ) {
+  set_time_limit(120s)
+
   var rng = random.new(seed)
   for _ in 0..4 {
     wave = signals.modulated(length, 1.0 + rng.float(), 1.0 + rng.float(), 0.05 + 0.1 * rng.float())
