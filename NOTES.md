@@ -1,8 +1,9 @@
 # Notes
 
 ## Open questions about the spec
-- **How far were neighbors "followed" on a thinned curve?** The report gives the time of the curve's
-  last level, as the plot does. So 3,001 samples give "within 600 samples", though a fifth is 601.
+- **Is `--from` past the end, with no `--to`, a wrong option?** B defaults to the last sample, so A is
+  above B, but it's also a position past the end. It exits with 1, and says how many samples there
+  are. Exit 2 is only for an A and a B that were both given.
 
 ## Rules that must always hold
 1. Points that are too close together in time are never counted as neighbors.
@@ -14,6 +15,8 @@
 7. The same input, options and seed always give the same report.
 8. No exponent is given if neighbors come back together, by README.md's rule. That check keeps rule 1.
 9. A warning is given exactly when its rule is met, and never changes a number or the verdict.
+10. A part's answer is exactly what it gets when it's run alone.
+11. The values of samples outside the chosen range never affect the answer.
 
 ## Other rules that a user would notice
 - A # alone, or a # and a space, starts a comment on any line, even one that holds a number. Blank
@@ -30,13 +33,15 @@
   shrunk to fit, so a short series that drifts may be refused.
 - A dimension isn't tried if one point would span more than a quarter of the series.
 - Neighbors are followed for 100 delays or a fifth of the series, whichever is less. A curve of
-  over 400 samples is thinned evenly.
+  over 400 samples is thinned evenly. The report gives the time of its last level, as the plot does,
+  so 3,001 samples give "within 600 samples", though a fifth is 601.
 - If there's no exponent and the curve was too short or too thinned to show one, that's the reason
   that's given. Thinning counts if it leaves the shortest stretch with fewer than five points.
 - When neighbors are checked for coming back together, both the higher level and the lower one have
   to be at or after the stretch's start. A fifth is used even if `--steps` is longer.
 - For false neighbors and the divergence curve, a distance counts as at least the smallest step
-  between the signal's values, kept between 1e-9 and 0.05 standard deviations.
+  between the signal's values, kept between 1e-9 and 0.05 standard deviations. With `--detrend`, the
+  step is measured before subtracting, and put in standard deviations of what's left.
 - An exponent is always positive. A flat curve gives none, and the report says that neighbors hardly
   separate.
 - An imitation keeps the signal's spectrum exactly, and its values only approximately.
@@ -49,4 +54,9 @@
 - Prediction errors are compared to six decimal places.
 - p is the rank divided by one more than the number of imitations. With fewer than 19 imitations,
   the verdict is always inconclusive.
-- An option that counts something can't be above 1,000,000,000.
+- An option that counts something can't be above 1,000,000,000. `--from` and `--to` have no such limit.
+- With a range or parts, "the series" in these rules is the samples that are analyzed, and a refusal
+  for too few samples counts just those. Only positions are the recording's.
+- With `--detrend D`, D + 1 samples or fewer are nothing but a trend, unless they're constant.
+- A refused part has no warnings, just as it has none alone.
+- A part that has an exponent but isn't consistent with chaos shows it, and is left out of the mean.
