@@ -1,9 +1,10 @@
 import random
 import ./export
+import ./findings { Findings }
 import ./neighbors { TooShort }
 import ./report
 import ./signals
-import ./warnings { Warnings }
+import ./warnings
 
 fn exponent_of(samples: [F64]) -> F64? {
   found = analyze(signals.series_of(samples), Settings { imitations: 1 }) catch _ {
@@ -101,7 +102,7 @@ test "a clean map isn't blamed for having no exponent if --steps left no room fo
 
   signal = signals.series_of(signals.henon(5000))
   expect analyze(signal, Settings { ..settings, steps: none }).estimate is :fitted(_)
-  expect report.text(analyze(signal, settings), Warnings {}, none).contains("--steps")
+  expect report.text(Findings { analysis: analyze(signal, settings) }, none).contains("--steps")
 }
 
 // This wave's pattern repeats every 70 samples.
@@ -184,11 +185,11 @@ test "any series is either analyzed in full or refused as too short" (
     return
   }
 
-  warned = warnings.find(values)
+  findings = Findings { analysis: found, warned: warnings.find(values) }
   expect found.ranking.places() == count + 1
   expect found.ranking.imitation_errors.all(error => error.is_finite())
-  expect report.text(found, warned, 1.0).contains("Verdict")
-  expect export.text(found, warned, 1.0).contains("verdict")
+  expect report.text(findings, 1.0).contains("Verdict")
+  expect export.text(findings, 1.0).contains("verdict")
 }
 
 test "the largest settings are refused, and don't overflow" {

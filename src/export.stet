@@ -4,9 +4,10 @@ import ./analysis { Analysis }
 import ./delay
 import ./dimension
 import ./exponent { Reason, Stretch }
+import ./findings { Findings }
 import ./imitations { Segment }
 import ./verdict { Verdict }
-import ./warnings { FlatPart, Warnings, WildSamples }
+import ./warnings { FlatPart, WildSamples }
 
 data Export is Json {
   verdict: Verdict,
@@ -38,26 +39,29 @@ data Prediction {
 }
 
 // `interval` is the time between samples, if the user gave it.
-pub fn text(found: Analysis, warned: Warnings, interval: F64?) -> Text {
-  "{json.encode(Export(found, warned, interval))}\n"
+pub fn text(findings: Findings, interval: F64?) -> Text {
+  "{json.encode(Export(findings, interval))}\n"
 }
 
-fn Export.new(found: Analysis, warned: Warnings, interval: F64?) -> Export {
-  claim result.verdict == found.verdict()
-  claim result.window == found.window and result.min_stretch == found.criteria.min_length
-  claim result.prediction.rank == found.ranking.rank
-    and identical(result.prediction.imitation_errors, found.ranking.imitation_errors)
-  claim (result.exponent is none) == (found.estimate is :withheld(_))
-  claim result.wild_samples == warned.wild_samples and result.flat_part == warned.flat_part
+fn Export.new(findings: Findings, interval: F64?) -> Export {
+  spec made = findings.analysis
+  claim result.verdict == made.verdict()
+  claim result.window == made.window and result.min_stretch == made.criteria.min_length
+  claim result.prediction.rank == made.ranking.rank
+    and identical(result.prediction.imitation_errors, made.ranking.imitation_errors)
+  claim (result.exponent is none) == (made.estimate is :withheld(_))
+  claim result.wild_samples == findings.warned.wild_samples
+    and result.flat_part == findings.warned.flat_part
 
   // A reader finds the fitted stretch by looking up `from` and `to` in the exported curve.
-  claim if found.estimate is :fitted(stretch)
-      and 0 <= stretch.first <= stretch.last < found.divergence.levels.size {
+  claim if made.estimate is :fitted(stretch)
+      and 0 <= stretch.first <= stretch.last < made.divergence.levels.size {
     result.exponent is some(given)
       and given.from == result.divergence[stretch.first].elapsed
       and given.to == result.divergence[stretch.last].elapsed
   }
 
+  found = findings.analysis
   curve = found.divergence
   ranking = found.ranking
   Export {
@@ -91,8 +95,8 @@ fn Export.new(found: Analysis, warned: Warnings, interval: F64?) -> Export {
       seed: found.seed,
       segment: ranking.segment,
     },
-    wild_samples: warned.wild_samples,
-    flat_part: warned.flat_part,
+    wild_samples: findings.warned.wild_samples,
+    flat_part: findings.warned.flat_part,
   }
 }
 

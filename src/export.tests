@@ -16,11 +16,12 @@ test "every field is exported, and times are in samples even if the curve is thi
     "prediction":\{"rank":2,"p_value":0.4,"error":0.25,"imitation_errors":[0.9,0.125,0.8,0.7],
     "horizon":6,"seed":42,"segment":\{"start":12,"length":840}}}
     """
-  expect text(fixtures.thinned_analysis(), Warnings {}, 0.25) == expected.replace("\n", "") + "\n"
+  expect text(Findings { analysis: fixtures.thinned_analysis() }, 0.25)
+    == expected.replace("\n", "") + "\n"
 }
 
 test "there's no exponent per unit of time without an interval" {
-  expect text(fixtures.thinned_analysis(), Warnings {}, none)
+  expect text(Findings { analysis: fixtures.thinned_analysis() }, none)
     .contains(`"exponent":{"per_sample":0.05,"from":10,"to":50}`)
 }
 
@@ -35,5 +36,5 @@ test "a reason is exported by its name alone" {
   )
 
   found = Analysis { ..fixtures.thinned_analysis(), estimate: :withheld(reason) }
-  expect text(found, Warnings {}, none).contains("\"no_exponent_because\":\"{name}\",")
+  expect text(Findings { analysis: found }, none).contains("\"no_exponent_because\":\"{name}\",")
 }

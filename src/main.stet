@@ -2,13 +2,11 @@
 import cli
 import io
 import system
-import ./analysis { Analysis, Count, CountOrZero, Settings }
+import ./analysis { Count, CountOrZero, Settings }
 import ./export
-import ./neighbors
+import ./findings { Findings }
 import ./report
 import ./samples
-import ./series { Series }
-import ./warnings { Warnings }
 
 type Interval = F64 where 1e-100 <= it <= 1e100, "must be from 1e-100 to 1e100"
 
@@ -46,31 +44,21 @@ fn Options.settings(self) -> Settings {
   }
 }
 
-// The analysis that's printed is the one that was made with the command line's options.
-claim before report.text(found, _, interval) { is_as_asked(found, interval) }
-claim before export.text(found, _, interval) { is_as_asked(found, interval) }
+// What's printed was found in the samples as they were read, with the command line's options.
+claim before report.text(found, interval) { is_as_asked(found, interval) }
+claim before export.text(found, interval) { is_as_asked(found, interval) }
 
-// The warnings and the analysis are both made from all the samples, just as they were read.
-claim before report.text(found, warned, _) { are_of_the_input(found, warned) }
-claim before export.text(found, warned, _) { are_of_the_input(found, warned) }
-
-spec fn is_as_asked(found: Analysis, interval: F64?) -> Bool {
+spec fn is_as_asked(found: Findings, interval: F64?) -> Bool {
   any cli.read<Options> returned options {
-    identical(interval, options.interval) and any analysis.analyze(_, settings) returned made {
-      identical(made, found) and has_options(settings, options)
-    }
+    identical(interval, options.interval)
+      and any findings.examine(recording, settings) returned :analyzed(made) {
+        identical(made, found) and is_the_input(recording) and has_options(settings, options)
+      }
   }
 }
 
-spec fn are_of_the_input(found: Analysis, warned: Warnings) -> Bool {
-  any samples.parse returned parsed {
-    (any warnings.find(judged) returned given { given == warned and identical(judged, parsed[..]) })
-      and any Series.new(values) returned signal {
-        identical(values, parsed[..]) and any analysis.analyze(analyzed, _) returned made {
-          identical(analyzed, signal) and identical(made, found)
-        }
-      }
-  }
+spec fn is_the_input(recording: [F64]) -> Bool {
+  any samples.parse returned parsed { identical(recording, parsed[..]) }
 }
 
 spec fn has_options(settings: Settings, options: Options) -> Bool {
@@ -88,16 +76,16 @@ spec fn has_options(settings: Settings, options: Options) -> Bool {
 fn run(options: Options) {
   input = io.reader_or_stdin(options.file?.path()).read_all()
   layout = samples.Layout { column: options.column, skip: options.skip }
-  values = samples.parse(input, layout)
-  found = analysis.analyze(Series(values), options.settings())
-  warned = warnings.find(values)
-  output = if options.json {
-    export.text(found, warned, options.interval)
-  } else {
-    report.text(found, warned, options.interval)
-  }
+  recording = samples.parse(input, layout)
+  io.write_stdout(describe(recording, options))
+}
 
-  io.write_stdout(output)
+fn describe(recording: [F64], options: Options) -> Text {
+  match findings.examine(recording, options.settings()) {
+    :refused(refusal) => fail refusal
+    :analyzed(found) if options.json => export.text(found, options.interval)
+    :analyzed(found) => report.text(found, options.interval)
+  }
 }
 
 fn report_error(exit_code: u8, message: Str) -> u8 {
@@ -109,8 +97,7 @@ fn main() -> u8 {
   run(options) catch failure {
     return match failure {
       samples.BadLine(line) => report_error(1, "line {line.number}: {line.problem.message}")
-      series.Unusable(reason) => report_error(1, reason.message)
-      neighbors.TooShort(shortage) => report_error(1, shortage.message())
+      findings.Refusal(refusal) => report_error(1, refusal.message)
       io.Error(reason) => report_error(2, "{reason}")
     }
   }

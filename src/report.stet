@@ -4,12 +4,14 @@ import ./analysis { Analysis }
 import ./delay
 import ./dimension
 import ./exponent
+import ./findings { Findings }
 import ./plot
 import ./verdict { Verdict }
 import ./warnings { Warnings }
 
 // `interval` is the time between samples, if the user gave it.
-pub fn text(found: Analysis, warned: Warnings, interval: F64?) -> Text {
+pub fn text(findings: Findings, interval: F64?) -> Text {
+  found = findings.analysis
   [
     entry("Samples", ["{found.samples}"]),
     entry("Delay", ["{samples(found.delay.samples)} ({delay_reason(found.delay.basis)})"]),
@@ -19,7 +21,7 @@ pub fn text(found: Analysis, warned: Warnings, interval: F64?) -> Text {
     entry("Prediction", prediction_lines(found)),
     entry("Rank", [rank_line(found)]),
     entry("Verdict", [conclusion(found.verdict()), "({grounds(found.verdict())})"]),
-    warning_entries(warned),
+    warning_entries(findings.warned),
     "\n" + plot.draw(found.divergence, found.estimate),
   ].join("")
 }

@@ -16,7 +16,7 @@ test "every number is reported, and times are in samples even if the curve is th
     Verdict     inconclusive
                 (it takes 19 imitations or more to reach p = 0.05)
     """
-  expect text(found, Warnings {}, 0.25)
+  expect text(Findings { analysis: found }, 0.25)
     == "{expected}\n\n{plot.draw(found.divergence, found.estimate)}"
 }
 
@@ -43,7 +43,7 @@ test "neither an exponent nor a good rank is called chaos by itself" {
     ranking: fixtures.ranking_among(List.filled(19, 0.1)),
   }
 
-  expect text(last, Warnings {}, none).contains("""
+  expect text(Findings { analysis: last }, none).contains("""
     Verdict     inconclusive
                 (it doesn't clearly beat its imitations, so distrust the exponent)
     """)
@@ -54,7 +54,7 @@ test "neither an exponent nor a good rank is called chaos by itself" {
     ranking: fixtures.ranking_among(List.filled(19, 0.9)),
   }
 
-  expect text(first, Warnings {}, none).contains("""
+  expect text(Findings { analysis: first }, none).contains("""
     Verdict     structure, but no evidence of chaos
                 (it beats its imitations, but has no exponent)
     """)
