@@ -80,6 +80,17 @@ These can mislead it:
 - **Clean waves.** Their mutual information is nearly flat, so if the period is a whole number of
   samples, the delay can be well short of a quarter period. Give them `--delay`.
 
+## Choosing a range
+`--from A` and `--to B` choose samples A to B, including both and counting from 1. They default to
+the first and the last. The whole input is still read, and refused if it's damaged. Only the chosen
+samples are analyzed and judged for warnings, but every position that's reported is the recording's,
+including JSON's `segment.start`, which counts from 0.
+
+    Samples     1100 (301 to 1400 of 1500)
+
+JSON has `range`, with `first`, `last` and `of`. If `--from` is above `--to`, it exits with 2.
+Otherwise a position past the end exits with 1.
+
 ## Warnings
 A fault in the recording could be real, so it's analyzed like the rest, and the exit code stays 0. A
 warning follows the verdict. It judges the samples as they were read, and numbers samples, not

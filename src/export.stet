@@ -6,12 +6,14 @@ import ./dimension
 import ./exponent { Reason, Stretch }
 import ./findings { Findings }
 import ./imitations { Segment }
+import ./ranges { Range }
 import ./verdict { Verdict }
 import ./warnings { FlatPart, WildSamples }
 
 data Export is Json {
   verdict: Verdict,
   samples: Int,
+  range: Range?,
   delay: delay.Choice,
   window: Int,
   dimension: dimension.Choice,
@@ -49,6 +51,10 @@ fn Export.new(findings: Findings, interval: F64?) -> Export {
   claim result.window == made.window and result.min_stretch == made.criteria.min_length
   claim result.prediction.rank == made.ranking.rank
     and identical(result.prediction.imitation_errors, made.ranking.imitation_errors)
+  claim result.range == findings.range
+  claim result.prediction.segment.start
+    == made.ranking.segment.start
+      + (if findings.range is some(range) { range.first - 1 } else { 0 })
   claim (result.exponent is none) == (made.estimate is :withheld(_))
   claim result.wild_samples == findings.warned.wild_samples
     and result.flat_part == findings.warned.flat_part
@@ -67,6 +73,7 @@ fn Export.new(findings: Findings, interval: F64?) -> Export {
   Export {
     verdict: found.verdict(),
     samples: found.samples,
+    range: findings.range,
     delay: found.delay,
     window: found.window,
     dimension: found.dimension,
@@ -93,7 +100,7 @@ fn Export.new(findings: Findings, interval: F64?) -> Export {
       imitation_errors: ranking.imitation_errors,
       horizon: found.horizon,
       seed: found.seed,
-      segment: ranking.segment,
+      segment: findings.segment(),
     },
     wild_samples: findings.warned.wild_samples,
     flat_part: findings.warned.flat_part,

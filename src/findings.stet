@@ -1,38 +1,65 @@
 // Takes a recording through every check, from the samples as they were read to what's reported.
 import ./analysis { Analysis, Settings }
+import ./imitations { Segment }
 import ./neighbors { TooShort }
+import ./ranges { Range }
 import ./series { Series, Unusable }
 import ./warnings { Warnings }
 
-pub data Findings { analysis: Analysis, warned: Warnings = Warnings {} }
+pub data Findings {
+  range: Range? = none,            // Without one, the whole recording was analyzed.
+  analysis: Analysis,              // This knows only of the chosen samples.
+  warned: Warnings = Warnings {},  // These have the recording's positions.
+}
+
+// Where the samples that were tested and imitated lie in the recording.
+pub fn Findings.segment(self) -> Segment {
+  tested = @analysis.ranking.segment
+  Segment { ..tested, start: ranges.offset(@range) + tested.start }
+}
 
 // Says why some samples can't be analyzed.
 pub data Refusal { message: Text }
 
 pub type Answer = analyzed(Findings) | refused(Refusal)
 
-pub fn examine(recording: [F64], settings: Settings) -> Answer uses nothing {
-  // The warnings and the analysis are both made from all the samples, just as they were read.
+pub fn examine(recording: [F64], range: Range?, settings: Settings) -> Answer uses nothing {
+  spec skipped = if range is some(given) { given.first - 1 } else { 0 }
+  spec end = if range is some(given) { given.last } else { recording.size }
+  claim if result is :analyzed(findings) { findings.range == range }
+
+  // The warnings and the analysis are both made from all the chosen samples, as they were read.
   claim if result is :analyzed(findings) {
     any warnings.find(judged) returned given {
-      given == findings.warned and identical(judged, recording)
+      identical(judged, recording[skipped..end]) and findings.warned == given.moved_by(skipped)
     }
   }
 
   claim if result is :analyzed(findings) {
     any Series.new(values) returned signal {
-      identical(values, recording) and any analysis.analyze(analyzed, asked) returned made {
-        identical(analyzed, signal) and asked == settings and identical(made, findings.analysis)
-      }
+      identical(values, recording[skipped..end])
+        and any analysis.analyze(analyzed, asked) returned made {
+          identical(analyzed, signal) and asked == settings and identical(made, findings.analysis)
+        }
     }
   }
 
-  found = analysis.analyze(Series(recording), settings) catch failure {
+  chosen = ranges.samples_in(recording, range)
+  found = analysis.analyze(Series(chosen), settings) catch failure {
     return match failure {
       Unusable(reason) => :refused(Refusal { message: reason.message })
       TooShort(shortage) => :refused(Refusal { message: shortage.message() })
     }
   }
 
-  :analyzed(Findings { analysis: found, warned: warnings.find(recording) })
+  warned = warnings.find(chosen).moved_by(ranges.offset(range))
+  :analyzed(Findings { range, analysis: found, warned })
+}
+
+// The values of samples outside the chosen range never affect the answer, even if it's a refusal.
+pub proof fn other_samples_are_ignored(a: [F64], b: [F64], range: Range, settings: Settings) {
+  require range.of == a.size, range.of == b.size
+  require identical(a[range.first - 1..range.last], b[range.first - 1..range.last])
+
+  claim identical(examine(a, range, settings), examine(b, range, settings))
 }

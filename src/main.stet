@@ -5,6 +5,7 @@ import system
 import ./analysis { Count, CountOrZero, Settings }
 import ./export
 import ./findings { Findings }
+import ./ranges { Position, Range }
 import ./report
 import ./samples
 
@@ -15,6 +16,8 @@ data Options {
   file: cli.FileOrDash?,  // one sample on each line (default: standard input)
   column: Count?,  // which column holds the signal, counting from 1
   skip: CountOrZero = 0,  // how many header lines to skip
+  from: Position?,  // the first sample to analyze, counting from 1 (default: the first)
+  to: Position?,  // the last sample to analyze (default: the last)
   interval: Interval?,  // the time between samples, to give the exponent per unit of time
   delay: Count?,  // samples between a point's coordinates (default: by mutual information)
   dimension: Count?,  // coordinates in a point (default: by false neighbors)
@@ -26,7 +29,7 @@ data Options {
   imitations: Count = 99,  // how many imitations to rank the signal among
   seed: Int = 1,  // chooses the imitations
   json: Bool,  // print JSON, with every curve in full
-}
+} where (from else 1) <= (to else from else 1), "--from is above --to"
 
 Options is cli.Cli { file as "FILE" }
 
@@ -51,14 +54,17 @@ claim before export.text(found, interval) { is_as_asked(found, interval) }
 spec fn is_as_asked(found: Findings, interval: F64?) -> Bool {
   any cli.read<Options> returned options {
     identical(interval, options.interval)
-      and any findings.examine(recording, settings) returned :analyzed(made) {
-        identical(made, found) and is_the_input(recording) and has_options(settings, options)
+      and any findings.examine(recording, range, settings) returned :analyzed(made) {
+        identical(made, found)
+          and is_the_input(recording, range, options)
+          and has_options(settings, options)
       }
   }
 }
 
-spec fn is_the_input(recording: [F64]) -> Bool {
-  any samples.parse returned parsed { identical(recording, parsed[..]) }
+spec fn is_the_input(recording: [F64], range: Range?, options: Options) -> Bool {
+  ranges.is_chosen(range, options.from, options.to, recording.size)
+    and any samples.parse returned parsed { identical(recording, parsed[..]) }
 }
 
 spec fn has_options(settings: Settings, options: Options) -> Bool {
@@ -81,7 +87,8 @@ fn run(options: Options) {
 }
 
 fn describe(recording: [F64], options: Options) -> Text {
-  match findings.examine(recording, options.settings()) {
+  range = ranges.choose(options.from, options.to, recording.size)
+  match findings.examine(recording, range, options.settings()) {
     :refused(refusal) => fail refusal
     :analyzed(found) if options.json => export.text(found, options.interval)
     :analyzed(found) => report.text(found, options.interval)
@@ -97,6 +104,7 @@ fn main() -> u8 {
   run(options) catch failure {
     return match failure {
       samples.BadLine(line) => report_error(1, "line {line.number}: {line.problem.message}")
+      ranges.PastTheEnd(excess) => report_error(1, excess.message())
       findings.Refusal(refusal) => report_error(1, refusal.message)
       io.Error(reason) => report_error(2, "{reason}")
     }

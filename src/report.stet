@@ -5,7 +5,9 @@ import ./delay
 import ./dimension
 import ./exponent
 import ./findings { Findings }
+import ./imitations { Segment }
 import ./plot
+import ./ranges { Range }
 import ./verdict { Verdict }
 import ./warnings { Warnings }
 
@@ -13,12 +15,12 @@ import ./warnings { Warnings }
 pub fn text(findings: Findings, interval: F64?) -> Text {
   found = findings.analysis
   [
-    entry("Samples", ["{found.samples}"]),
+    samples_entry(found.samples, findings.range),
     entry("Delay", ["{samples(found.delay.samples)} ({delay_reason(found.delay.basis)})"]),
     entry("Window", ["neighbors are more than {samples(found.window)} apart"]),
     entry("Dimension", dimension_lines(found.dimension)),
     entry("Exponent", exponent_lines(found, interval)),
-    entry("Prediction", prediction_lines(found)),
+    entry("Prediction", prediction_lines(found, findings.segment())),
     entry("Rank", [rank_line(found)]),
     entry("Verdict", [conclusion(found.verdict()), "({grounds(found.verdict())})"]),
     warning_entries(findings.warned),
@@ -33,6 +35,11 @@ fn entry(label: Str, lines: [Text]) -> Text {
   }
 
   out
+}
+
+fn samples_entry(count: Int, range: Range?) -> Text {
+  place = range.map(chosen => " ({chosen.first} to {chosen.last} of {chosen.of})") else ""
+  entry("Samples", ["{count}{place}"])
 }
 
 fn samples(count: Int) -> Text { count.with_noun("sample", "samples") }
@@ -95,12 +102,12 @@ table withholding_reason(reason: exponent.Reason) -> Str {
   :neighbors_return(_) => "as in a modulated wave"
 }
 
-fn prediction_lines(found: Analysis) -> List<Text> {
+fn prediction_lines(found: Analysis, segment: Segment) -> List<Text> {
   ranking = found.ranking
   errors = ranking.imitation_errors.sorted_by(error => error)
   [
     "error {three_digits(ranking.error)} standard deviations, {samples(found.horizon)} ahead, "
-      + "on samples {ranking.segment.start + 1} to {ranking.segment.start + ranking.segment.length}",
+      + "on samples {segment.start + 1} to {segment.start + segment.length}",
     "imitations' errors are {three_digits(errors[0])} to {three_digits(errors[errors.size - 1])}",
   ]
 }

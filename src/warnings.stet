@@ -28,6 +28,33 @@ pub fn find(samples: [F64]) -> Warnings {
   Warnings { wild_samples: wild_samples(samples), flat_part: flat_part(samples) }
 }
 
+// Renumbers the warnings for a recording that has `offset` more samples before the judged ones.
+pub fn Warnings.moved_by(self, offset: Int) -> Warnings {
+  claim if @wild_samples is some(wild) {
+    result.wild_samples is some(moved)
+      and moved.count == wild.count
+      and moved.first - wild.first == offset
+  } else {
+    result.wild_samples is none
+  }
+
+  claim if @flat_part is some(flat) {
+    result.flat_part is some(moved)
+      and moved.first - flat.first == offset
+      and moved.last - flat.last == offset
+  } else {
+    result.flat_part is none
+  }
+
+  Warnings {
+    wild_samples: @wild_samples.map(wild => WildSamples { ..wild, first: wild.first + offset }),
+    flat_part: @flat_part.map(flat => FlatPart {
+      first: flat.first + offset,
+      last: flat.last + offset,
+    }),
+  }
+}
+
 fn wild_samples(samples: [F64]) -> WildSamples? {
   ordered = samples.sorted_by(sample => sample)
   set_aside = samples.size / 20

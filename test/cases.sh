@@ -1,0 +1,14 @@
+#!/bin/sh
+# Runs the built program, $PROGRAM, on the owner's recordings in cases/, and compares every digit.
+set -eu
+
+cases=$(dirname "$0")/cases
+
+check() {
+  name=$1
+  shift
+  "$PROGRAM" "$cases/$name.samples" "$@" > "$name.report"
+  diff "$cases/$name.report" "$name.report"
+}
+
+check range --skip 1 --column 2 --from 301 --to 1400 --imitations 19
