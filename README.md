@@ -91,6 +91,21 @@ including JSON's `segment.start`, which counts from 0.
 JSON has `range`, with `first`, `last` and `of`. If `--from` is above `--to`, it exits with 2.
 Otherwise a position past the end exits with 1.
 
+## Removing drift
+`--detrend D`, from 1 to 5, subtracts from the chosen samples their least-squares polynomial of
+degree D in time. The analysis and the imitations use what's left, but warnings judge the samples as
+they were read. The smallest step between values, which stands for the instrument's rounding, is
+also measured before subtracting.
+
+    Trend       degree 1 removed, 25.0% of the variance
+
+JSON has `trend`, with `degree` and `variance_share` (0 to 1). If under a billionth of the standard
+deviation is left, the samples are nothing but a trend, and it exits with 1.
+
+**Detrend only what drifts.** The polynomial also fits a little of the signal itself, and
+subtracting that adds a slow bend. This can cost a short recording its exponent, or give a noiseless
+wave one. So compare the answers with and without it.
+
 ## Warnings
 A fault in the recording could be real, so it's analyzed like the rest, and the exit code stays 0. A
 warning follows the verdict. It judges the samples as they were read, and numbers samples, not

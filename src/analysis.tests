@@ -4,6 +4,7 @@ import ./findings { Findings }
 import ./neighbors { TooShort }
 import ./report
 import ./signals
+import ./trend { Degree }
 import ./warnings
 
 fn exponent_of(samples: [F64]) -> F64? {
@@ -167,10 +168,11 @@ test "any series is either analyzed in full or refused as too short" (
   repeats: Small,
   given: [Small?; 5],
   count: Small,
+  detrend: Degree?,
 ) {
   finite = samples.filter(sample => sample.is_finite()).first_items(20)
   values = List.filled(repeats, copy finite).flat_map(part => part)
-  signal = Series(values) catch _ { return }
+  signal = Series(values, detrend) catch _ { return }
   settings = Settings {
     delay: given[0].map(n => n),
     dimension: given[1].map(n => n),
@@ -185,7 +187,7 @@ test "any series is either analyzed in full or refused as too short" (
     return
   }
 
-  findings = Findings { analysis: found, warned: warnings.find(values) }
+  findings = Findings { trend: signal.trend, analysis: found, warned: warnings.find(values) }
   expect found.ranking.places() == count + 1
   expect found.ranking.imitation_errors.all(error => error.is_finite())
   expect report.text(findings, 1.0).contains("Verdict")

@@ -7,6 +7,7 @@ import ./exponent { Reason, Stretch }
 import ./findings { Findings }
 import ./imitations { Segment }
 import ./ranges { Range }
+import ./trend { Trend }
 import ./verdict { Verdict }
 import ./warnings { FlatPart, WildSamples }
 
@@ -14,6 +15,7 @@ data Export is Json {
   verdict: Verdict,
   samples: Int,
   range: Range?,
+  trend: Trend?,
   delay: delay.Choice,
   window: Int,
   dimension: dimension.Choice,
@@ -51,7 +53,7 @@ fn Export.new(findings: Findings, interval: F64?) -> Export {
   claim result.window == made.window and result.min_stretch == made.criteria.min_length
   claim result.prediction.rank == made.ranking.rank
     and identical(result.prediction.imitation_errors, made.ranking.imitation_errors)
-  claim result.range == findings.range
+  claim result.range == findings.range and identical(result.trend, findings.trend)
   claim result.prediction.segment.start
     == made.ranking.segment.start
       + (if findings.range is some(range) { range.first - 1 } else { 0 })
@@ -74,6 +76,7 @@ fn Export.new(findings: Findings, interval: F64?) -> Export {
     verdict: found.verdict(),
     samples: found.samples,
     range: findings.range,
+    trend: findings.trend,
     delay: found.delay,
     window: found.window,
     dimension: found.dimension,

@@ -1,13 +1,14 @@
 // Takes a recording through every check, from the samples as they were read to what's reported.
 import ./analysis { Analysis, Settings }
 import ./imitations { Segment }
-import ./neighbors { TooShort }
 import ./ranges { Range }
-import ./series { Series, Unusable }
+import ./series { Series }
+import ./trend { Degree, Trend }
 import ./warnings { Warnings }
 
 pub data Findings {
-  range: Range? = none,            // Without one, the whole recording was analyzed.
+  range: Range? = none,  // Without one, the whole recording was analyzed.
+  trend: Trend? = none,
   analysis: Analysis,              // This knows only of the chosen samples.
   warned: Warnings = Warnings {},  // These have the recording's positions.
 }
@@ -23,12 +24,14 @@ pub data Refusal { message: Text }
 
 pub type Answer = analyzed(Findings) | refused(Refusal)
 
-pub fn examine(recording: [F64], range: Range?, settings: Settings) -> Answer uses nothing {
+pub fn examine(recording: [F64], range: Range?, detrend: Degree?, settings: Settings) -> Answer
+    uses nothing {
   spec skipped = if range is some(given) { given.first - 1 } else { 0 }
   spec end = if range is some(given) { given.last } else { recording.size }
   claim if result is :analyzed(findings) { findings.range == range }
 
   // The warnings and the analysis are both made from all the chosen samples, as they were read.
+  // Only the analysis has the trend removed.
   claim if result is :analyzed(findings) {
     any warnings.find(judged) returned given {
       identical(judged, recording[skipped..end]) and findings.warned == given.moved_by(skipped)
@@ -36,8 +39,10 @@ pub fn examine(recording: [F64], range: Range?, settings: Settings) -> Answer us
   }
 
   claim if result is :analyzed(findings) {
-    any Series.new(values) returned signal {
+    any Series.new(values, degree) returned signal {
       identical(values, recording[skipped..end])
+        and degree == detrend
+        and identical(signal.trend, findings.trend)
         and any analysis.analyze(analyzed, asked) returned made {
           identical(analyzed, signal) and asked == settings and identical(made, findings.analysis)
         }
@@ -45,21 +50,28 @@ pub fn examine(recording: [F64], range: Range?, settings: Settings) -> Answer us
   }
 
   chosen = ranges.samples_in(recording, range)
-  found = analysis.analyze(Series(chosen), settings) catch failure {
-    return match failure {
-      Unusable(reason) => :refused(Refusal { message: reason.message })
-      TooShort(shortage) => :refused(Refusal { message: shortage.message() })
-    }
+  signal = Series(chosen, detrend) catch reason {
+    return :refused(Refusal { message: reason.message })
+  }
+
+  found = analysis.analyze(signal, settings) catch shortage {
+    return :refused(Refusal { message: shortage.message() })
   }
 
   warned = warnings.find(chosen).moved_by(ranges.offset(range))
-  :analyzed(Findings { range, analysis: found, warned })
+  :analyzed(Findings { range, trend: signal.trend, analysis: found, warned })
 }
 
 // The values of samples outside the chosen range never affect the answer, even if it's a refusal.
-pub proof fn other_samples_are_ignored(a: [F64], b: [F64], range: Range, settings: Settings) {
+pub proof fn other_samples_are_ignored(
+  a: [F64],
+  b: [F64],
+  range: Range,
+  detrend: Degree?,
+  settings: Settings,
+) {
   require range.of == a.size, range.of == b.size
   require identical(a[range.first - 1..range.last], b[range.first - 1..range.last])
 
-  claim identical(examine(a, range, settings), examine(b, range, settings))
+  claim identical(examine(a, range, detrend, settings), examine(b, range, detrend, settings))
 }

@@ -8,6 +8,7 @@ import ./findings { Findings }
 import ./ranges { Position, Range }
 import ./report
 import ./samples
+import ./trend { Degree }
 
 type Interval = F64 where 1e-100 <= it <= 1e100, "must be from 1e-100 to 1e100"
 
@@ -18,6 +19,7 @@ data Options {
   skip: CountOrZero = 0,  // how many header lines to skip
   from: Position?,  // the first sample to analyze, counting from 1 (default: the first)
   to: Position?,  // the last sample to analyze (default: the last)
+  detrend: Degree?,  // subtract the least-squares polynomial of degree N, from 1 to 5
   interval: Interval?,  // the time between samples, to give the exponent per unit of time
   delay: Count?,  // samples between a point's coordinates (default: by mutual information)
   dimension: Count?,  // coordinates in a point (default: by false neighbors)
@@ -54,9 +56,10 @@ claim before export.text(found, interval) { is_as_asked(found, interval) }
 spec fn is_as_asked(found: Findings, interval: F64?) -> Bool {
   any cli.read<Options> returned options {
     identical(interval, options.interval)
-      and any findings.examine(recording, range, settings) returned :analyzed(made) {
+      and any findings.examine(recording, range, degree, settings) returned :analyzed(made) {
         identical(made, found)
           and is_the_input(recording, range, options)
+          and degree == options.detrend
           and has_options(settings, options)
       }
   }
@@ -88,7 +91,7 @@ fn run(options: Options) {
 
 fn describe(recording: [F64], options: Options) -> Text {
   range = ranges.choose(options.from, options.to, recording.size)
-  match findings.examine(recording, range, options.settings()) {
+  match findings.examine(recording, range, options.detrend, options.settings()) {
     :refused(refusal) => fail refusal
     :analyzed(found) if options.json => export.text(found, options.interval)
     :analyzed(found) => report.text(found, options.interval)

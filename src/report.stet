@@ -8,6 +8,7 @@ import ./findings { Findings }
 import ./imitations { Segment }
 import ./plot
 import ./ranges { Range }
+import ./trend { Trend }
 import ./verdict { Verdict }
 import ./warnings { Warnings }
 
@@ -16,6 +17,7 @@ pub fn text(findings: Findings, interval: F64?) -> Text {
   found = findings.analysis
   [
     samples_entry(found.samples, findings.range),
+    findings.trend.map(removed => entry("Trend", [trend_line(removed)])) else "",
     entry("Delay", ["{samples(found.delay.samples)} ({delay_reason(found.delay.basis)})"]),
     entry("Window", ["neighbors are more than {samples(found.window)} apart"]),
     entry("Dimension", dimension_lines(found.dimension)),
@@ -42,6 +44,10 @@ fn samples_entry(count: Int, range: Range?) -> Text {
   entry("Samples", ["{count}{place}"])
 }
 
+fn trend_line(removed: Trend) -> Text {
+  "degree {removed.degree} removed, {percent(removed.variance_share)} of the variance"
+}
+
 fn samples(count: Int) -> Text { count.with_noun("sample", "samples") }
 
 table delay_reason(basis: delay.Basis) -> Str {
@@ -58,7 +64,7 @@ table dimension_reason(basis: dimension.Basis) -> Str {
 
 fn dimension_lines(choice: dimension.Choice) -> List<Text> {
   var lines: List<Text> = ["{choice.coordinates} ({dimension_reason(choice.basis)})"]
-  shares = choice.curve.map(trial => "{(100.0 * trial.false_share).to_fixed(1)}%")
+  shares = choice.curve.map(trial => percent(trial.false_share))
   if not shares.is_empty() {
     lines.push("false neighbors from dimension 1 up: {shares.join(" ")}")
   }
@@ -152,4 +158,5 @@ fn warning_entries(warned: Warnings) -> Text {
   lines.map(line => entry("Warning", [line])).join("")
 }
 
+fn percent(share: F64) -> Text { "{(100.0 * share).to_fixed(1)}%" }
 fn three_digits(number: F64) -> Text { printf.format_double(number, 'g', 3) }

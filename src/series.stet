@@ -1,14 +1,17 @@
 // A measured series, in a form that doesn't depend on the instrument's units or offset.
 import math
+import ./trend { Degree, Trend }
 
 pub type Series {
   pub readonly values: List<F64>,  // These have a mean of 0 and a standard deviation of 1.
   pub readonly resolution: F64,    // A distance below this is lost in the instrument's rounding.
+  pub readonly trend: Trend?,      // This was removed from the values.
 }
 
 pub table Unusable | message: Str {
   empty            | "the input has no samples"
   constant         | "all the samples are the same, so there's nothing to analyze"
+  only_a_trend     | "the samples are nothing but a trend, so removing it leaves nothing to analyze"
 }
 
 // A signal with only a few levels, such as a switch, has steps that are real and not rounding.
@@ -17,14 +20,35 @@ const coarsest_resolution = 0.05
 // Smaller differences are left over from floating-point arithmetic.
 const finest_resolution = 1e-9
 
+// Removing a trend has to leave this much of the standard deviation.
+const least_left = 1e-9
+
 // The samples have to be finite.
-pub fn Series.new(samples: [F64]) -> Series {
+pub fn Series.new(samples: [F64], detrend: Degree? = none) -> Series {
+  claim if succeeds { result.trend?.degree == detrend }
+
   if samples.is_empty() { fail Unusable.empty }
   if samples.all(sample => sample == samples[0]) { fail Unusable.constant }
 
   values = standardized(samples)
-  Series { resolution: smallest_step(values).clamp(finest_resolution, coarsest_resolution), values }
+
+  // This is measured first, since subtracting a trend hides the instrument's steps.
+  step = smallest_step(values)
+  degree = detrend else return Series { values, resolution: resolution_for(step), trend: none }
+
+  (left, removed) = trend.remove(values, degree)
+  deviation = root_mean_square(left)
+  if deviation < least_left { fail Unusable.only_a_trend }
+  Series {
+    values: standardized(left),
+    resolution: resolution_for(step / deviation),
+    trend: removed,
+  }
 }
+
+fn resolution_for(step: F64) -> F64 { step.clamp(finest_resolution, coarsest_resolution) }
+
+fn root_mean_square(values: [F64]) -> F64 { (math.dot(values, values) / F64(values.size)).sqrt() }
 
 fn standardized(samples: [F64]) -> List<F64> {
   // Scaling by a power of two loses nothing, and keeps the squares of extreme samples in range.
@@ -37,7 +61,7 @@ fn standardized(samples: [F64]) -> List<F64> {
   shifted = scaled.map(sample => sample - scaled[0])
   mean = math.exact_sum(shifted) / F64(samples.size)
   centered = shifted.map(sample => sample - mean)
-  deviation = (math.dot(centered, centered) / F64(samples.size)).sqrt()
+  deviation = root_mean_square(centered)
   centered.map(sample => sample / deviation)
 }
 
@@ -64,5 +88,33 @@ test "the resolution is the smallest step between levels" {
   expect Series([0.0, 1e-12, 1.0]).resolution == 1e-9
 }
 
+// A ramp with this slope, plus a pattern that no line fits, whose standard deviation is `size`.
+fn ramp_with_pattern(slope: F64, size: F64) -> List<F64> {
+  List.filled_by(400, i => slope * F64(i) + size * [1.0, -1.0, -1.0, 1.0][i % 4])
+}
+
+test "what's left of a trend is standardized, in any unit" {
+  unit = each(1.0, 1e-300, 1e305)
+  signal = Series(ramp_with_pattern(unit, 50.0 * unit), 1)
+  for i, value in ramp_with_pattern(0.0, 1.0) { expect signal.values[i].is_near(value, 1e-12) }
+}
+
+test "the step is measured before subtracting, and put in standard deviations of what's left" {
+  expect Series(ramp_with_pattern(1.0, 50.0), 1).resolution.is_near(1.0 / 50.0, 1e-12)
+  expect Series(ramp_with_pattern(1.0, 10.0), 1).resolution == 0.05
+  expect Series(ramp_with_pattern(1e-12, 1.0), 1).resolution == 1e-9
+}
+
+// The ramp's standard deviation is 115.47.
+test "a trend has to leave a billionth of the standard deviation" {
+  expect Series(ramp_with_pattern(1.0, 1.15e-7), 1) fails :only_a_trend
+  expect Series(ramp_with_pattern(1.0, 1.16e-7), 1).trend is not none
+}
+
+test "samples that a polynomial can pass through are nothing but a trend" {
+  expect Series([3.0, 1.0, 4.0, 1.0, 5.0, 9.0][..each(2..=6)], 5) fails :only_a_trend
+}
+
+expect Series([2.5, 2.5], 1) fails :constant
 expect Series([]) fails :empty
 expect Series([2.5, 2.5]) fails :constant

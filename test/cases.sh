@@ -12,3 +12,5 @@ check() {
 }
 
 check range --skip 1 --column 2 --from 301 --to 1400 --imitations 19
+check drift --detrend 1 --imitations 19
+check rounded --from 201 --detrend 2 --imitations 19
