@@ -106,6 +106,27 @@ deviation is left, the samples are nothing but a trend, and it exits with 1.
 subtracting that adds a slow bend. This can cost a short recording its exponent, or give a noiseless
 wave one. So compare the answers with and without it.
 
+## Comparing parts
+`--parts K`, from 2 to 100, splits the n chosen samples, so that part i ends at chosen sample i×n/K,
+rounded down. Each is analyzed and detrended alone, as `--from` and `--to` would with the same other
+options. The whole isn't analyzed, and there's no Trend line or plot.
+
+    Samples     1800
+    Part 1      samples 1 to 600: delay 1, dimension 2, exponent 0.404, rank 1 of 20
+                consistent with chaos
+    Part 2      samples 601 to 1200: delay 1, dimension 4, no exponent, rank 3 of 20
+                no evidence of structure beyond the spectrum
+    Part 3      samples 1201 to 1800: refused
+                all the samples are the same, so there's nothing to analyze
+    Verdict     not the same in every part
+
+A part's exponent is per sample, and its warnings follow it. The verdict is "the same in every part"
+if none is refused and all agree. If all are refused, it exits with 1 and the first one's message. K
+above n exits with 1 too.
+
+JSON then has only `samples`, any `range`, `parts` and `same_verdict`. Each of `parts` is that
+part's own JSON, or its `range` and the message as `refused`.
+
 ## Warnings
 A fault in the recording could be real, so it's analyzed like the rest, and the exit code stays 0. A
 warning follows the verdict. It judges the samples as they were read, and numbers samples, not

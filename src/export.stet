@@ -6,6 +6,7 @@ import ./dimension
 import ./exponent { Reason, Stretch }
 import ./findings { Findings }
 import ./imitations { Segment }
+import ./parts { Comparison, Part }
 import ./ranges { Range }
 import ./trend { Trend }
 import ./verdict { Verdict }
@@ -42,9 +43,36 @@ data Prediction {
   segment: Segment,
 }
 
+data ComparisonExport is Json {
+  samples: Int,
+  range: Range?,
+  parts: List<json.RawJson>,  // Each is an Export or a RefusedPart.
+  same_verdict: Bool,
+}
+
+data RefusedPart is Json { range: Range, refused: Text }
+
 // `interval` is the time between samples, if the user gave it.
 pub fn text(findings: Findings, interval: F64?) -> Text {
   "{json.encode(Export(findings, interval))}\n"
+}
+
+pub fn comparison_text(compared: Comparison, interval: F64?) -> Text {
+  exported = ComparisonExport {
+    samples: compared.samples,
+    range: compared.range,
+    parts: compared.parts.map(part => part_json(part, interval)),
+    same_verdict: compared.has_same_verdict(),
+  }
+
+  "{json.encode(exported)}\n"
+}
+
+fn part_json(part: Part, interval: F64?) -> json.RawJson {
+  match part.answer {
+    :analyzed(findings) => json.encode_raw(Export(findings, interval))
+    :refused(why) => json.encode_raw(RefusedPart { range: part.range, refused: why.message })
+  }
 }
 
 fn Export.new(findings: Findings, interval: F64?) -> Export {

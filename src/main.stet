@@ -5,6 +5,7 @@ import system
 import ./analysis { Count, CountOrZero, Settings }
 import ./export
 import ./findings { Findings }
+import ./parts { Comparison, PartCount }
 import ./ranges { Position, Range }
 import ./report
 import ./samples
@@ -20,6 +21,7 @@ data Options {
   from: Position?,  // the first sample to analyze, counting from 1 (default: the first)
   to: Position?,  // the last sample to analyze (default: the last)
   detrend: Degree?,  // subtract the least-squares polynomial of degree N, from 1 to 5
+  parts: PartCount?,  // analyze N parts separately and compare them, from 2 to 100
   interval: Interval?,  // the time between samples, to give the exponent per unit of time
   delay: Count?,  // samples between a point's coordinates (default: by mutual information)
   dimension: Count?,  // coordinates in a point (default: by false neighbors)
@@ -52,6 +54,8 @@ fn Options.settings(self) -> Settings {
 // What's printed was found in the samples as they were read, with the command line's options.
 claim before report.text(found, interval) { is_as_asked(found, interval) }
 claim before export.text(found, interval) { is_as_asked(found, interval) }
+claim before report.comparison_text(compared) { is_compared_as_asked(compared) }
+claim before export.comparison_text(compared, _) { is_compared_as_asked(compared) }
 
 spec fn is_as_asked(found: Findings, interval: F64?) -> Bool {
   any cli.read<Options> returned options {
@@ -62,6 +66,18 @@ spec fn is_as_asked(found: Findings, interval: F64?) -> Bool {
           and degree == options.detrend
           and has_options(settings, options)
       }
+  }
+}
+
+spec fn is_compared_as_asked(compared: Comparison) -> Bool {
+  any cli.read<Options> returned options {
+    any parts.compare(recording, range, count, degree, settings) returned made {
+      identical(made, compared)
+        and is_the_input(recording, range, options)
+        and count == options.parts
+        and degree == options.detrend
+        and has_options(settings, options)
+    }
   }
 }
 
@@ -91,6 +107,12 @@ fn run(options: Options) {
 
 fn describe(recording: [F64], options: Options) -> Text {
   range = ranges.choose(options.from, options.to, recording.size)
+  if options.parts is some(count) {
+    compared = parts.compare(recording, range, count, options.detrend, options.settings())
+    if options.json { return export.comparison_text(compared, options.interval) }
+    return report.comparison_text(compared)
+  }
+
   match findings.examine(recording, range, options.detrend, options.settings()) {
     :refused(refusal) => fail refusal
     :analyzed(found) if options.json => export.text(found, options.interval)
@@ -108,6 +130,7 @@ fn main() -> u8 {
     return match failure {
       samples.BadLine(line) => report_error(1, "line {line.number}: {line.problem.message}")
       ranges.PastTheEnd(excess) => report_error(1, excess.message())
+      parts.TooManyParts(excess) => report_error(1, excess.message())
       findings.Refusal(refusal) => report_error(1, refusal.message)
       io.Error(reason) => report_error(2, "{reason}")
     }

@@ -6,6 +6,7 @@ import ./dimension
 import ./exponent
 import ./findings { Findings }
 import ./imitations { Segment }
+import ./parts { Comparison, Part }
 import ./plot
 import ./ranges { Range }
 import ./trend { Trend }
@@ -28,6 +29,36 @@ pub fn text(findings: Findings, interval: F64?) -> Text {
     warning_entries(findings.warned),
     "\n" + plot.draw(found.divergence, found.estimate),
   ].join("")
+}
+
+pub fn comparison_text(compared: Comparison) -> Text {
+  var out = samples_entry(compared.samples, compared.range)
+  for at, part in compared.parts { out.add(part_entries("Part {at + 1}", part)) }
+
+  negation = if compared.has_same_verdict() { "" } else { "not " }
+  out + entry("Verdict", ["{negation}the same in every part"])
+}
+
+fn part_entries(label: Str, part: Part) -> Text {
+  place = "samples {part.range.first} to {part.range.last}"
+  match part.answer {
+    :refused(refusal) => entry(label, ["{place}: refused", refusal.message])
+    :analyzed(findings) => {
+      found = findings.analysis
+      entry(label, ["{place}: {summary(found)}", conclusion(found.verdict())])
+        + warning_entries(findings.warned)
+    }
+  }
+}
+
+fn summary(found: Analysis) -> Text {
+  rate = match found.estimate {
+    :fitted(stretch) => "exponent {three_digits(stretch.exponent_per_sample(found.divergence))}"
+    :withheld(_) => "no exponent"
+  }
+
+  "delay {found.delay.samples}, dimension {found.dimension.coordinates}, {rate}, "
+    + "rank {found.ranking.rank} of {found.ranking.places()}"
 }
 
 fn entry(label: Str, lines: [Text]) -> Text {
