@@ -124,8 +124,16 @@ A part's exponent is per sample, and its warnings follow it. The verdict is "the
 if none is refused and all agree. If all are refused, it exits with 1 and the first one's message. K
 above n exits with 1 too.
 
-JSON then has only `samples`, any `range`, `parts` and `same_verdict`. Each of `parts` is that
-part's own JSON, or its `range` and the message as `refused`.
+If two or more parts are consistent with chaos, the report ends with the mean of their exponents and
+the sample standard deviation. The second line needs `--interval`.
+
+    Exponent    mean 0.402 per sample, standard deviation 0.0021, from 3 of 4 parts
+                mean 4.02 per unit of time, standard deviation 0.021
+
+JSON then has only `samples`, any `range`, `parts`, `same_verdict` and any `mean_exponent`. Each of
+`parts` is that part's own JSON, or its `range` and the message as `refused`. `mean_exponent` has
+`per_sample`, `deviation` and `count`, and with `--interval`, `per_time_unit` and
+`deviation_per_time_unit`.
 
 ## Warnings
 A fault in the recording could be real, so it's analyzed like the rest, and the exit code stays 0. A

@@ -48,6 +48,15 @@ data ComparisonExport is Json {
   range: Range?,
   parts: List<json.RawJson>,  // Each is an Export or a RefusedPart.
   same_verdict: Bool,
+  mean_exponent: MeanExponent?,
+}
+
+data MeanExponent {
+  per_sample: F64,
+  deviation: F64,
+  count: Int,
+  per_time_unit: F64?,
+  deviation_per_time_unit: F64?,
 }
 
 data RefusedPart is Json { range: Range, refused: Text }
@@ -63,6 +72,13 @@ pub fn comparison_text(compared: Comparison, interval: F64?) -> Text {
     range: compared.range,
     parts: compared.parts.map(part => part_json(part, interval)),
     same_verdict: compared.has_same_verdict(),
+    mean_exponent: compared.mean_exponent().map(rates => MeanExponent {
+      per_sample: rates.mean,
+      deviation: rates.deviation,
+      count: rates.count,
+      per_time_unit: interval.map(time => rates.mean / time),
+      deviation_per_time_unit: interval.map(time => rates.deviation / time),
+    }),
   }
 
   "{json.encode(exported)}\n"

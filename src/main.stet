@@ -54,8 +54,8 @@ fn Options.settings(self) -> Settings {
 // What's printed was found in the samples as they were read, with the command line's options.
 claim before report.text(found, interval) { is_as_asked(found, interval) }
 claim before export.text(found, interval) { is_as_asked(found, interval) }
-claim before report.comparison_text(compared) { is_compared_as_asked(compared) }
-claim before export.comparison_text(compared, _) { is_compared_as_asked(compared) }
+claim before report.comparison_text(compared, interval) { is_compared_as_asked(compared, interval) }
+claim before export.comparison_text(compared, interval) { is_compared_as_asked(compared, interval) }
 
 spec fn is_as_asked(found: Findings, interval: F64?) -> Bool {
   any cli.read<Options> returned options {
@@ -69,10 +69,11 @@ spec fn is_as_asked(found: Findings, interval: F64?) -> Bool {
   }
 }
 
-spec fn is_compared_as_asked(compared: Comparison) -> Bool {
+spec fn is_compared_as_asked(compared: Comparison, interval: F64?) -> Bool {
   any cli.read<Options> returned options {
     any parts.compare(recording, range, count, degree, settings) returned made {
       identical(made, compared)
+        and identical(interval, options.interval)
         and is_the_input(recording, range, options)
         and count == options.parts
         and degree == options.detrend
@@ -110,7 +111,7 @@ fn describe(recording: [F64], options: Options) -> Text {
   if options.parts is some(count) {
     compared = parts.compare(recording, range, count, options.detrend, options.settings())
     if options.json { return export.comparison_text(compared, options.interval) }
-    return report.comparison_text(compared)
+    return report.comparison_text(compared, options.interval)
   }
 
   match findings.examine(recording, range, options.detrend, options.settings()) {

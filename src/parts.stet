@@ -1,4 +1,5 @@
 // Splits the chosen samples into parts, examines each alone, and compares their answers.
+import math
 import ./analysis { Settings }
 import ./findings { Answer }
 import ./ranges { Range }
@@ -11,6 +12,9 @@ pub data Part { range: Range, answer: Answer }
 
 // `samples` and `range` are those of all the parts together.
 pub data Comparison { samples: Int, range: Range?, parts: List<Part> }
+
+// This is of the `count` parts that are consistent with chaos. Both rates are per sample.
+pub data MeanExponent { mean: F64, deviation: F64, count: Int }
 
 pub data TooManyParts { parts: Int, samples: Int }
 
@@ -84,4 +88,28 @@ pub fn Comparison.has_same_verdict(self) -> Bool {
   }
 
   @parts.all(part => part.verdict() is some(reached) and reached == @parts[0].verdict())
+}
+
+pub fn Comparison.mean_exponent(self) -> MeanExponent? {
+  spec chaotic = @parts.count(part => {
+    part.answer is :analyzed(found) and found.analysis.verdict() == :consistent_with_chaos
+  })
+
+  claim if result is some(given) { given.count == chaotic and chaotic >= 2 } else { chaotic < 2 }
+
+  exponents = @parts.filter_map(part => part.chaotic_exponent())
+  count = exponents.size
+  if count < 2 { return none }
+
+  // Measuring from the first gives equal exponents a deviation of exactly 0.
+  mean = exponents[0] + math.sum_of(exponents, rate => rate - exponents[0]) / F64(count)
+  variance = math.sum_of(exponents, rate => (rate - mean).powi(2)) / F64(count - 1)
+  MeanExponent { mean, deviation: variance.sqrt(), count }
+}
+
+fn Part.chaotic_exponent(self) -> F64? {
+  :analyzed(found) = @answer else return none
+  :fitted(stretch) = found.analysis.estimate else return none
+  if found.analysis.verdict() != :consistent_with_chaos { return none }
+  stretch.exponent_per_sample(found.analysis.divergence)
 }

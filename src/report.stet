@@ -6,7 +6,7 @@ import ./dimension
 import ./exponent
 import ./findings { Findings }
 import ./imitations { Segment }
-import ./parts { Comparison, Part }
+import ./parts { Comparison, MeanExponent, Part }
 import ./plot
 import ./ranges { Range }
 import ./trend { Trend }
@@ -31,12 +31,17 @@ pub fn text(findings: Findings, interval: F64?) -> Text {
   ].join("")
 }
 
-pub fn comparison_text(compared: Comparison) -> Text {
+pub fn comparison_text(compared: Comparison, interval: F64?) -> Text {
   var out = samples_entry(compared.samples, compared.range)
   for at, part in compared.parts { out.add(part_entries("Part {at + 1}", part)) }
 
   negation = if compared.has_same_verdict() { "" } else { "not " }
-  out + entry("Verdict", ["{negation}the same in every part"])
+  out.add(entry("Verdict", ["{negation}the same in every part"]))
+  if compared.mean_exponent() is some(rates) {
+    out.add(entry("Exponent", mean_lines(rates, compared.parts.size, interval)))
+  }
+
+  out
 }
 
 fn part_entries(label: Str, part: Part) -> Text {
@@ -59,6 +64,23 @@ fn summary(found: Analysis) -> Text {
 
   "delay {found.delay.samples}, dimension {found.dimension.coordinates}, {rate}, "
     + "rank {found.ranking.rank} of {found.ranking.places()}"
+}
+
+fn mean_lines(rates: MeanExponent, part_count: Int, interval: F64?) -> List<Text> {
+  var lines: List<Text> = [
+    "mean {three_digits(rates.mean)} per sample, "
+      + "standard deviation {three_digits(rates.deviation)}, "
+      + "from {rates.count} of {part_count} parts",
+  ]
+
+  if interval is some(time) {
+    lines.push(
+      "mean {three_digits(rates.mean / time)} per unit of time, "
+        + "standard deviation {three_digits(rates.deviation / time)}"
+    )
+  }
+
+  lines
 }
 
 fn entry(label: Str, lines: [Text]) -> Text {
