@@ -36,9 +36,10 @@ Check three things yourself, since the input isn't refused for them:
 - The separator is guessed, and there's no option for it. A decimal comma can look like one, so
   `1,25` is two columns, and `--column` would pick half of the number.
 
-It exits with 0 after any verdict, with 1 if the samples are damaged, constant or too few, and with
-2 for a wrong option or if it can't read or write. On four cores, 10,000 samples take a few seconds,
-and 100,000 take a minute or so, or many minutes if they're noise and get a dimension near 10.
+It exits with 0 after any verdict, with 1 if the samples are damaged, constant, too few or nothing
+but a trend, and with 2 for a wrong option or if it can't read or write. On four cores, 10,000 samples
+take a few seconds, and 100,000 take a minute or so, or many minutes if they're noise and get a
+dimension near 10.
 
 ## The method
 Lengths of time are in samples. The *decorrelation time* is the first lag at which the
@@ -76,7 +77,9 @@ These can mislead it:
   more often than p says, if it's strongly skewed or rings for much of the recording.
 - **Glitches.** Every finite number is a sample. One stand-in for a missing value, such as -9999, can
   ruin a chaotic signal's rank, and a flat part of the recording lowers its exponent. There's a
-  warning only if the fault meets a rule below.
+  warning only if the fault meets a rule below. Leave it out with `--from` or `--to`.
+- **A recording that changes.** One that ends in noise can still be called chaotic as a whole. Check
+  it with `--parts`.
 - **Clean waves.** Their mutual information is nearly flat, so if the period is a whole number of
   samples, the delay can be well short of a quarter period. Give them `--delay`.
 
@@ -151,10 +154,17 @@ lines, from 1. JSON has a field for each warning that's given.
   and `last`.
 
 ## What's proved, and what's tested
-Proved for every run that gives a report:
+Proved for every run that gives a report, and for each part that's analyzed:
+- **Range.** The samples that are examined are just those from `--from` to `--to`. Two recordings of
+  the same length that agree on those get the same findings, or the same refusal.
+- **Parts.** There are as many as you asked for, and they end where the rule says, so no chosen sample
+  is left out or used twice. Each part's findings or refusal are exactly what its range gets alone.
+  "The same in every part" is decided by its rule. There's a mean just when two or more parts are
+  consistent with chaos, and its count is their number.
 - **Options.** The analysis that's handed to the report or the JSON has the delay, dimension, window,
-  shortest stretch, horizon and seed that you gave. `--steps` and `--max-dimension` reach their
-  stages. That the stages obey those two, and that `--column` and `--skip` work, is only tested.
+  shortest stretch, horizon and seed that you gave. `--detrend`, `--steps` and `--max-dimension` reach
+  their stages. That the stages obey those three, and that `--column` and `--skip` work, is only
+  tested.
 - **Defaults.** Otherwise the window is four decorrelation times or four delays, whichever is longer,
   the shortest stretch is four delays and the horizon is one, all by the reported delay.
 - **Neighbors.** False neighbors, the divergence curve, the check for neighbors that come back
@@ -165,12 +175,14 @@ Proved for every run that gives a report:
   own delay, dimension, window and horizon. The rank is 1 plus the number of those that the signal
   didn't beat, so a tie never helps it.
 - **Verdict.** It's "consistent with chaos" exactly when there's an exponent and p ≤ 0.05.
-- **Warnings.** Those that are handed to the report or the JSON were found in the samples as they were
-  read. The analysis is made from all the same samples, and isn't given the warnings. A flat part is
-  found exactly when its rule is met, and it's the run that the rule names.
+- **Warnings.** Those that are handed to the report or the JSON were found in the chosen samples as
+  they were read, and have the recording's positions. The analysis is made from all the same samples,
+  and isn't given the warnings. A flat part is found exactly when its rule is met, and it's the run
+  that the rule names.
 - **JSON.** The record that's encoded has the analysis's verdict, window, shortest stretch, rank and
-  imitations' errors, and the warnings. It has an exponent just when the analysis does, and `from`
-  and `to` are the `elapsed` times of the stretch's ends.
+  imitations' errors, and the range, the trend and the warnings. Its `segment.start` is a position in
+  the recording. It has an exponent just when the analysis does, and `from` and `to` are the
+  `elapsed` times of the stretch's ends.
 
 Proved too, but by way of a check that's made on every run:
 - **Exponent.** There's one only if its stretch meets the five conditions above, for the reported
@@ -192,6 +204,10 @@ Only tested:
   are followed.
 - That the decorrelation time, delay, dimension and exponent are right, on the logistic, Hénon and
   Lorenz systems, sine waves and noise, and that the exponent is on the Rössler system.
+- That the trend is the least-squares polynomial, its share of the variance, the smallest step after
+  removing it, and when samples are nothing but a trend.
+- The parts' mean exponent and its standard deviation, that parts are refused together only if each
+  would be alone, and that each part's JSON is what it prints alone.
 - That a sample is called wild exactly when it meets the rule, in any unit.
 - That imitations with different numbers differ, that each has the signal's spectrum, and that linear
   noise ranks fairly.

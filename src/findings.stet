@@ -24,6 +24,7 @@ pub data Refusal { message: Text }
 
 pub type Answer = analyzed(Findings) | refused(Refusal)
 
+// The samples have to be finite.
 pub fn examine(recording: [F64], range: Range?, detrend: Degree?, settings: Settings) -> Answer
     uses nothing {
   spec skipped = if range is some(given) { given.first - 1 } else { 0 }
@@ -49,7 +50,11 @@ pub fn examine(recording: [F64], range: Range?, detrend: Degree?, settings: Sett
     }
   }
 
-  chosen = ranges.samples_in(recording, range)
+  answer_for(ranges.samples_in(recording, range), range, detrend, settings)
+}
+
+// This is given only the chosen samples, so that the others can't affect it.
+fn answer_for(chosen: [F64], range: Range?, detrend: Degree?, settings: Settings) -> Answer {
   signal = Series(chosen, detrend) catch reason {
     return :refused(Refusal { message: reason.message })
   }
@@ -63,15 +68,19 @@ pub fn examine(recording: [F64], range: Range?, detrend: Degree?, settings: Sett
 }
 
 // The values of samples outside the chosen range never affect the answer, even if it's a refusal.
-pub proof fn other_samples_are_ignored(
+pub fn other_samples_are_ignored(
   a: [F64],
   b: [F64],
   range: Range,
   detrend: Degree?,
   settings: Settings,
-) {
+) -> ProofOnly<Bool> {
   require range.of == a.size, range.of == b.size
-  require identical(a[range.first - 1..range.last], b[range.first - 1..range.last])
+  proved require identical(a[range.first - 1..range.last], b[range.first - 1..range.last])
 
-  claim identical(examine(a, range, detrend, settings), examine(b, range, detrend, settings))
+  claim result
+
+  one = examine(a, range, detrend, settings)
+  other = examine(b, range, detrend, settings)
+  proof_only(identical(one, other))
 }

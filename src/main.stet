@@ -60,6 +60,7 @@ claim before export.comparison_text(compared, interval) { is_compared_as_asked(c
 spec fn is_as_asked(found: Findings, interval: F64?) -> Bool {
   any cli.read<Options> returned options {
     identical(interval, options.interval)
+      and options.parts is none
       and any findings.examine(recording, range, degree, settings) returned :analyzed(made) {
         identical(made, found)
           and is_the_input(recording, range, options)

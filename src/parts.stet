@@ -45,11 +45,24 @@ pub fn compare(
     }
   }
 
+  // No chosen sample is left out or used twice, and no part reaches outside the range.
+  claim if succeeds {
+    result.parts[0].range.first == skipped + 1
+      and result.parts[count - 1].range.last == skipped + chosen
+      and every at in 1..count {
+        result.parts[at].range.first == result.parts[at - 1].range.last + 1
+      }
+  }
+
   // A part's answer is exactly what it gets when it's run alone.
   claim if succeeds {
     every part in result.parts {
       identical(part.answer, findings.examine(recording, part.range, detrend, settings))
     }
+  }
+
+  claim if succeeds {
+    any part in result.parts { part.answer is :analyzed(_) }
   }
 
   samples = ranges.samples_in(recording, range).size
