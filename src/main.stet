@@ -20,8 +20,8 @@ data Options {
   skip: CountOrZero = 0,  // how many header lines to skip
   from: Position?,  // the first sample to analyze, counting from 1 (default: the first)
   to: Position?,  // the last sample to analyze (default: the last)
-  detrend: Degree?,  // subtract the least-squares polynomial of degree N, from 1 to 5
-  parts: PartCount?,  // analyze N parts separately and compare them, from 2 to 100
+  detrend: Degree?,  // subtract the least-squares polynomial of degree N
+  parts: PartCount?,  // analyze N parts separately and compare them
   interval: Interval?,  // the time between samples, to give the exponent per unit of time
   delay: Count?,  // samples between a point's coordinates (default: by mutual information)
   dimension: Count?,  // coordinates in a point (default: by false neighbors)
