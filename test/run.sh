@@ -29,6 +29,18 @@ expect_text out 'Warning     wild samples: 1, the first at sample 1500 (they can
 awk 'NR == 1001 { held = $0 } NR > 1001 && NR <= 1600 { $0 = held } 1' henon.txt | "$PROGRAM" > out
 expect_text out 'Warning     samples 1001 to 1600 are all the same (this can distort the exponent)'
 
+# A long recording that drifts is split into the most parts, each detrended at the highest degree.
+awk 'BEGIN {
+  for (i = 0; i < 201000; i++) { z = 1 - 1.4*x*x + y; y = 0.3*x; x = z; print x + i / 100000 }
+}' > long.txt
+"$PROGRAM" long.txt --from 1001 --parts 100 --detrend 5 --imitations 19 > out
+expect_text out 'Samples     200000 (1001 to 201000 of 201000)'
+expect_text out 'Exponent    mean 0.3'
+"$PROGRAM" long.txt --from 199001 --detrend 5 --imitations 19 > alone
+rate=$(awk '$1 == "Exponent" { print ($2 == "none," ? "no exponent" : "exponent " $2) }' alone)
+grep '^Part 100    samples 199001 to 201000: ' out > last
+expect_text last ", $rate, "
+
 # Noise that's long and correlated is the neighbor search's hardest case.
 awk 'BEGIN {
   seed = 1
