@@ -58,7 +58,7 @@
 - With a range or parts, "the series" in these rules is the samples that are analyzed, and a refusal
   for too few samples counts just those. Only positions are the recording's.
 - With `--detrend D`, D + 1 samples or fewer are nothing but a trend, unless they're constant.
-- A trend is fitted to the samples as floats. So if their offset is some ten million times their
-  spread, the rounding as they're read can count as what's left of an exact polynomial.
+- With `--detrend`, an offset is taken off in decimal, so a column of times such as 1700000000.01 is
+  nothing but a trend.
 - A refused part has no warnings, just as it has none alone.
 - A part that has an exponent but isn't consistent with chaos shows it, and is left out of the mean.

@@ -30,7 +30,7 @@ pub fn Series.new(samples: [F64], detrend: Degree? = none) -> Series {
   if samples.is_empty() { fail Unusable.empty }
   if samples.all(sample => sample == samples[0]) { fail Unusable.constant }
 
-  values = standardized(samples)
+  values = standardized(if detrend is none { copy samples } else { without_offset(samples) })
 
   // This is measured first, since subtracting a trend hides the instrument's steps.
   step = smallest_step(values)
@@ -44,6 +44,20 @@ pub fn Series.new(samples: [F64], detrend: Degree? = none) -> Series {
     resolution: resolution_for(step / deviation),
     trend: removed,
   }
+}
+
+// Measures from the first sample in decimal, in units of the last digit. A float rounds a sample
+// such as 1700000000.01, and that error would pass for a signal once the trend is gone.
+fn without_offset(samples: [F64]) -> List<F64> {
+  decimals = samples.map(sample => sample.decimal_digits() else panic("samples are finite"))
+  var unit = decimals[0].1
+  for (_, power) in decimals { unit = min(unit, power) }
+
+  // These could overflow, but they differ too much in size to share an offset.
+  if decimals.any(((_, power)) => power - unit > 18) { return copy samples }
+
+  counts = decimals.map(((digits, power)) => i128(digits) * i128(Int(10).pow(power - unit)))
+  counts.map(count => F64(count - counts[0]))
 }
 
 fn resolution_for(step: F64) -> F64 { step.clamp(finest_resolution, coarsest_resolution) }
@@ -109,6 +123,19 @@ test "the step is measured before subtracting, and put in standard deviations of
 test "a trend has to leave a billionth of the standard deviation" {
   expect Series(ramp_with_pattern(1.0, 1.15e-7), 1) fails :only_a_trend
   expect Series(ramp_with_pattern(1.0, 1.16e-7), 1).trend is not none
+}
+
+test "a large offset doesn't hide that the samples are nothing but a trend" {
+  power = each(-2, -300, 290)
+  times =
+    List.filled_by(300, i => "{170_000_000_000 + i}e{power}".to_float() else panic("a number"))
+  expect Series(times, 1) fails :only_a_trend
+}
+
+test "samples of very different sizes can be detrended" {
+  small = each(1e-18, 1e-19, 5e-324)
+  signal = Series([0.12345678901234568, small, small, 0.12345678901234568, 9.0, -9.0], 1)
+  expect signal.values.all(value => value.is_finite())
 }
 
 test "samples that a polynomial can pass through are nothing but a trend" {
