@@ -1,13 +1,15 @@
 # Notes
 
 ## Open questions about the spec
-- **Is `--from` past the end, with no `--to`, a wrong option?** B defaults to the last sample, so A is
-  above B, but it's also a position past the end. It exits with 1, and says how many samples there
-  are. Exit 2 is only for an A and a B that were both given.
+- **Should `--fit` give an exponent for a stretch that isn't long enough and straight?** Its ticket
+  doesn't say, and SPEC.md allows no exponent without such a stretch. So rules 2 and 8 hold for a given
+  stretch too. If it breaks one, there's no exponent, the report says why, and it exits with 0. The
+  longest stretch is never used in its place.
 
 ## Rules that must always hold
 1. Points that are too close together in time are never counted as neighbors.
-2. No exponent is given unless the divergence curve has a long enough straight stretch.
+2. No exponent is given unless the divergence curve has a long enough straight stretch. With `--fit`,
+   the given stretch has to be one.
 3. The reported rank comes from exactly the requested number of imitations.
 4. A tie with an imitation never improves the signal's rank.
 5. Every imitation has the same spectrum as the samples that it's compared with.
@@ -17,6 +19,8 @@
 9. A warning is given exactly when its rule is met, and never changes a number or the verdict.
 10. A part's answer is exactly what it gets when it's run alone.
 11. The values of samples outside the chosen range never affect the answer.
+12. With `--fit A:B`, an exponent comes from the levels from A to B, all of them and no others.
+13. `--fit` never changes the delay, the dimension, the curve or the rank.
 
 ## Other rules that a user would notice
 - A # alone, or a # and a space, starts a comment on any line, even one that holds a number. Blank
@@ -35,8 +39,14 @@
 - Neighbors are followed for 100 delays or a fifth of the series, whichever is less. A curve of
   over 400 samples is thinned evenly. The report gives the time of its last level, as the plot does,
   so 3,001 samples give "within 600 samples", though a fifth is 601.
-- If there's no exponent and the curve was too short or too thinned to show one, that's the reason
-  that's given. Thinning counts if it leaves the shortest stretch with fewer than five points.
+- If the search finds no stretch and the curve was too short or too thinned to show one, that's the
+  reason that's given. Thinning counts if it leaves the shortest stretch with fewer than five points.
+- On a thinned curve, a given stretch is judged by its first and last levels, and not by A and B. If
+  fewer than five levels lie from A to B, or none, there's no exponent, and it isn't an error.
+- B is past a thinned curve's last level even if no further level would lie before it. With a level
+  every 2 samples up to 600, a B of 601 is refused.
+- If a given stretch breaks several conditions, just one is named. Those on its place and length come
+  before those on its shape. The plot marks a stretch only if it gives an exponent.
 - When neighbors are checked for coming back together, both the higher level and the lower one have
   to be at or after the stretch's start. A fifth is used even if `--steps` is longer.
 - For false neighbors and the divergence curve, a distance counts as at least the smallest step
@@ -55,6 +65,8 @@
 - p is the rank divided by one more than the number of imitations. With fewer than 19 imitations,
   the verdict is always inconclusive.
 - An option that counts something can't be above 1,000,000,000. `--from` and `--to` have no such limit.
+- `--from` past the end, with no `--to`, exits with 1 and says how many samples there are. Exit 2 is
+  only for an A and a B that were both given.
 - With a range or parts, "the series" in these rules is the samples that are analyzed, and a refusal
   for too few samples counts just those. Only positions are the recording's.
 - With `--detrend D`, D + 1 samples or fewer are nothing but a trend, unless they're constant.
