@@ -7,6 +7,17 @@ pub data Criteria {
   min_length: Int,
 }
 
+// The times that the user gave for the stretch, in samples and including both.
+pub data Bounds { from: Int, to: Int } where 1 <= from < to <= 1_000_000_000
+
+// The curve's last level, at `duration` samples, comes before the given stretch's end.
+pub data PastTheCurve { duration: Int }
+
+pub fn PastTheCurve.message(self) -> Text {
+  "--fit reaches past the divergence curve, whose last level is at "
+    + "{@duration.with_noun("sample", "samples")} (follow neighbors for longer with --steps)"
+}
+
 // The least-squares line through the curve's levels from `first` to `last`, including both.
 pub data Stretch { first: Int, last: Int, start_level: F64, slope: F64 }
 
@@ -19,6 +30,17 @@ pub type Reason =
   | no_separation
   | no_straight_stretch
   | neighbors_return(within: Int)  // They were followed for this many samples.
+  | given_stretch(Flaw)
+
+// The condition that a given stretch breaks.
+pub type Flaw =
+  | too_early
+  | too_few_points
+  | too_short
+  | ends_too_soon
+  | rises_too_little
+  | too_near_unrelated
+  | not_straight
 
 const min_points = 5
 const min_rise = 1.0  // The distance has to grow by a factor of e.
@@ -80,7 +102,7 @@ pub fn estimate(curve: Curve, criteria: Criteria) -> Estimate {
     for first in start..curve.levels.size - length {
       if not rules_out_power_law(first, first + length) { break }
       stretch = fit(curve.levels, first, first + length)
-      if is_straight_rise(stretch, curve) { return :fitted(stretch) }
+      if shape_flaw(stretch, curve) is none { return :fitted(stretch) }
     }
   }
 
@@ -90,6 +112,23 @@ pub fn estimate(curve: Curve, criteria: Criteria) -> Estimate {
   }
 
   :withheld(diagnose(curve.levels[start..], curve.unrelated_level))
+}
+
+// Takes the levels within `bounds`, if they qualify as any other stretch would have to.
+pub fn estimate_given(bounds: Bounds, curve: Curve, criteria: Criteria) -> Estimate {
+  require curve.stride >= 1
+
+  if bounds.to > curve.duration() { fail PastTheCurve { duration: curve.duration() } }
+
+  first = bounds.from.ceil_div(curve.stride)
+  last = bounds.to / curve.stride
+  if timing_flaw(first, last, curve.stride, criteria) is some(flaw) {
+    return :withheld(:given_stretch(flaw))
+  }
+
+  stretch = fit(curve.levels, first, last)
+  if shape_flaw(stretch, curve) is some(flaw) { return :withheld(:given_stretch(flaw)) }
+  :fitted(stretch)
 }
 
 // A wave brings its neighbors back together when its pattern repeats, and chaos doesn't. `start` is
@@ -127,16 +166,31 @@ fn fit(levels: [F64], first: Int, last: Int) -> Stretch {
   Stretch { first, last, start_level: sum / F64(last - first + 1) - slope * middle, slope }
 }
 
-fn is_straight_rise(stretch: Stretch, curve: Curve) -> Bool {
-  if not (stretch.rise() >= min_rise) { return false }
+// On a thinned curve, `last` is below `first` if no level lies within the bounds.
+fn timing_flaw(first: Int, last: Int, stride: Int, criteria: Criteria) -> Flaw? {
+  if first * stride < criteria.earliest { return :too_early }
+  if last - first + 1 < min_points { return :too_few_points }
+  if (last - first) * stride < criteria.min_length { return :too_short }
+  if not rules_out_power_law(first, last) { return :ends_too_soon }
+  none
+}
+
+fn shape_flaw(stretch: Stretch, curve: Curve) -> Flaw? {
+  if not (stretch.rise() >= min_rise) { return :rises_too_little }
+
+  ceiling = curve.unrelated_level - headroom
+  if not curve.levels[stretch.first..=stretch.last].all(level => level <= ceiling) {
+    return :too_near_unrelated
+  }
+
   for i in stretch.first..stretch.last + 1 {
     deviation = (curve.levels[i] - stretch.level_at(i)).abs()
     is_near_line =
       deviation <= max_deviation and deviation <= max_deviation_per_rise * stretch.rise()
-    if not (is_near_line and curve.levels[i] <= curve.unrelated_level - headroom) { return false }
+    if not is_near_line { return :not_straight }
   }
 
-  true
+  none
 }
 
 fn diagnose(levels: [F64], unrelated_level: F64) -> Reason {

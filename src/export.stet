@@ -164,12 +164,13 @@ fn exponent_of(stretch: Stretch, found: Analysis, interval: F64?) -> Exponent {
   }
 }
 
-// Every reason is a plain string in JSON, even one that holds a number.
-table reason_name(reason: Reason) -> Str {
+// Every reason is a plain string in JSON, even one that holds a value.
+table reason_name(reason: Reason) -> Text {
   :curve_too_short     => "curve_too_short"
   :curve_too_thin      => "curve_too_thin"
   :scattered_at_once   => "scattered_at_once"
   :no_separation       => "no_separation"
   :no_straight_stretch => "no_straight_stretch"
   :neighbors_return(_) => "neighbors_return"
+  :given_stretch(flaw) => "given_{flaw.name}"
 }

@@ -33,6 +33,13 @@ test "a reason is exported by its name alone" {
     (Reason.no_separation, "no_separation"),
     (Reason.no_straight_stretch, "no_straight_stretch"),
     (Reason.neighbors_return(180), "neighbors_return"),
+    (Reason.given_stretch(:too_early), "given_too_early"),
+    (Reason.given_stretch(:too_few_points), "given_too_few_points"),
+    (Reason.given_stretch(:too_short), "given_too_short"),
+    (Reason.given_stretch(:ends_too_soon), "given_ends_too_soon"),
+    (Reason.given_stretch(:rises_too_little), "given_rises_too_little"),
+    (Reason.given_stretch(:too_near_unrelated), "given_too_near_unrelated"),
+    (Reason.given_stretch(:not_straight), "given_not_straight"),
   )
 
   found = Analysis { ..fixtures.thinned_analysis(), estimate: :withheld(reason) }

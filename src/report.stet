@@ -3,7 +3,7 @@ import printf
 import ./analysis { Analysis }
 import ./delay
 import ./dimension
-import ./exponent
+import ./exponent { Criteria }
 import ./findings { Findings }
 import ./imitations { Segment }
 import ./parts { Comparison, MeanExponent, Part }
@@ -128,12 +128,14 @@ fn dimension_lines(choice: dimension.Choice) -> List<Text> {
 fn exponent_lines(found: Analysis, interval: F64?) -> List<Text> {
   match found.estimate {
     :withheld(reason) => [
-      if reason is :neighbors_return(within) {
-        "none, as neighbors separate but come back together within {samples(within)}"
-      } else {
-        "none, as no straight, rising stretch lasts {samples(found.criteria.min_length)} or more"
+      match reason {
+        :neighbors_return(within) =>
+          "none, as neighbors separate but come back together within {samples(within)}"
+        :given_stretch(_) => "none, as the given stretch isn't a long enough, straight rise"
+        else =>
+          "none, as no straight, rising stretch lasts {samples(found.criteria.min_length)} or more"
       },
-      "({withholding_reason(reason)})",
+      "({withholding_reason(reason, found.criteria)})",
     ]
     :fitted(stretch) => {
       rate = stretch.exponent_per_sample(found.divergence)
@@ -152,13 +154,29 @@ fn exponent_lines(found: Analysis, interval: F64?) -> List<Text> {
   }
 }
 
-table withholding_reason(reason: exponent.Reason) -> Str {
-  :curve_too_short     => "neighbors weren't followed for long enough: see --steps"
-  :curve_too_thin      => "the curve was thinned too much to show a short stretch: lower --steps"
-  :scattered_at_once   => "neighbors scatter at once, as they do in noise"
-  :no_separation       => "neighbors hardly separate, as in regular motion"
-  :no_straight_stretch => "neighbors separate, but not for long at a steady rate"
-  :neighbors_return(_) => "as in a modulated wave"
+fn withholding_reason(reason: exponent.Reason, criteria: Criteria) -> Text {
+  match reason {
+    :curve_too_short => "neighbors weren't followed for long enough: see --steps"
+    :curve_too_thin => "the curve was thinned too much to show a short stretch: lower --steps"
+    :scattered_at_once => "neighbors scatter at once, as they do in noise"
+    :no_separation => "neighbors hardly separate, as in regular motion"
+    :no_straight_stretch => "neighbors separate, but not for long at a steady rate"
+    :neighbors_return(_) => "as in a modulated wave"
+    :given_stretch(flaw) => flaw_reason(flaw, criteria)
+  }
+}
+
+fn flaw_reason(flaw: exponent.Flaw, criteria: Criteria) -> Text {
+  match flaw {
+    :too_early =>
+      "it starts before {samples(criteria.earliest)}, while pairs hold what they were matched on"
+    :too_few_points => "it has fewer than five of the curve's points"
+    :too_short => "its points span less than {samples(criteria.min_length)}: see --min-stretch"
+    :ends_too_soon => "it has to end at least 2.5 times as late as it starts"
+    :rises_too_little => "it rises by less than 1"
+    :too_near_unrelated => "it doesn't stay at least 1 below the level of unrelated points"
+    :not_straight => "it strays from its fitted line by more than 0.1, or 5% of its rise"
+  }
 }
 
 fn prediction_lines(found: Analysis, segment: Segment) -> List<Text> {

@@ -37,6 +37,31 @@ test "an exponent that's withheld has a reason, and no rate" {
     == ["none, as no straight, rising stretch lasts 28 samples or more", "({words})"]
 }
 
+test "a given stretch that doesn't qualify is told what's wrong with it" {
+  (flaw, words) = each(
+    (
+      exponent.Flaw.too_early,
+      "it starts before 8 samples, while pairs hold what they were matched on",
+    ),
+    (exponent.Flaw.too_few_points, "it has fewer than five of the curve's points"),
+    (exponent.Flaw.too_short, "its points span less than 28 samples: see --min-stretch"),
+    (exponent.Flaw.ends_too_soon, "it has to end at least 2.5 times as late as it starts"),
+    (exponent.Flaw.rises_too_little, "it rises by less than 1"),
+    (
+      exponent.Flaw.too_near_unrelated,
+      "it doesn't stay at least 1 below the level of unrelated points",
+    ),
+    (
+      exponent.Flaw.not_straight,
+      "it strays from its fitted line by more than 0.1, or 5% of its rise",
+    ),
+  )
+
+  found = Analysis { ..fixtures.thinned_analysis(), estimate: :withheld(:given_stretch(flaw)) }
+  expect exponent_lines(found, 0.25)
+    == ["none, as the given stretch isn't a long enough, straight rise", "({words})"]
+}
+
 test "neither an exponent nor a good rank is called chaos by itself" {
   last = Analysis {
     ..fixtures.thinned_analysis(),
