@@ -37,9 +37,9 @@ Check three things yourself, since the input isn't refused for them:
   `1,25` is two columns, and `--column` would pick half of the number.
 
 It exits with 0 after any verdict, with 1 if the samples are damaged, constant, too few or nothing
-but a trend, and with 2 for a wrong option or if it can't read or write. On four cores, 10,000 samples
-take a few seconds, and 100,000 take a minute or so, or many minutes if they're noise and get a
-dimension near 10.
+but a trend, or if `--fit` reaches past the curve, and with 2 for a wrong option or if it can't read
+or write. On four cores, 10,000 samples take a few seconds, and 100,000 take a minute or so, or many
+minutes if they're noise and get a dimension near 10.
 
 ## The method
 Lengths of time are in samples. The *decorrelation time* is the first lag at which the
@@ -50,7 +50,7 @@ autocorrelation is below 1/e.
 | Delay | Takes the first clear minimum of mutual information. If there's none within four decorrelation times, as with a map, it takes the decorrelation time. | `--delay` |
 | Window | Points that are this close in time, or closer, are never neighbors. It's four decorrelation times or four delays, whichever is longer. | `--window` |
 | Dimension | Takes the first with at most 1% false neighbors, or failing that, the first within a percentage point of the best. | `--dimension`, `--max-dimension` |
-| Exponent | Follows each point and its nearest neighbor, and fits the longest straight stretch of their mean log distance. | `--steps`, `--min-stretch` |
+| Exponent | Follows each point and its nearest neighbor, and fits the longest straight stretch of their mean log distance. | `--steps`, `--min-stretch`, `--fit` |
 | Rank | Predicts one delay ahead from four neighbors, in the signal and in 99 imitations. Rank 1 has the lowest error, and a rank stands out if p ≤ 0.05. | `--horizon`, `--imitations`, `--seed` |
 
 A stretch is long enough and straight if it:
@@ -82,6 +82,32 @@ These can mislead it:
   it with `--parts`.
 - **Clean waves.** Their mutual information is nearly flat, so if the period is a whole number of
   samples, the delay can be well short of a quarter period. Give them `--delay`.
+
+## Choosing the stretch
+The longest stretch can run into the curve's bend, which lowers the exponent. `--fit A:B` takes the
+stretch from A to B samples along the divergence curve, including both, in place of searching. A and B
+are whole numbers from 1 to 1,000,000,000, and A is below B. Anything else exits with 2.
+
+    Exponent    0.414 per sample
+                straight from 2 to 7 samples (given), where distances grow 7.9 times
+
+The plot marks it, and JSON's `exponent` has `"given": true`. The delay, the dimension, the curve and
+the rank stay as they were.
+- A thinned curve uses those of its levels that lie from A to B, and reports the times of the first
+  and the last. With a level every 2 samples, `--fit 15:121` reports 16 to 120.
+- If B is past the curve's last level, it exits with 1 and gives that level's time. `--steps` follows
+  neighbors for longer.
+- With `--parts`, every part uses the same A and B, and a part whose curve ends before B is refused.
+
+**A given stretch still has to be long enough and straight,** by the five conditions above, and its
+neighbors mustn't come back together. Otherwise there's no exponent, and no other stretch is tried.
+
+    Exponent    none, as the given stretch isn't a long enough, straight rise
+                (it has to end at least 2.5 times as late as it starts)
+
+JSON's reason is then `given_too_early`, `given_too_few_points`, `given_too_short`,
+`given_ends_too_soon`, `given_rises_too_little`, `given_too_near_unrelated`, `given_not_straight` or
+`neighbors_return`.
 
 ## Choosing a range
 `--from A` and `--to B` choose samples A to B, including both and counting from 1. They default to

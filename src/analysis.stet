@@ -2,7 +2,7 @@
 import ./delay
 import ./dimension
 import ./divergence { Curve }
-import ./exponent { Criteria, Estimate }
+import ./exponent { Bounds, Criteria, Estimate }
 import ./neighbors { Embedding, Index, TooShort }
 import ./ranking { Ranking }
 import ./series { Series }
@@ -20,6 +20,7 @@ pub data Settings {
   window: CountOrZero? = none,
   steps: Count? = none,
   min_stretch: Count? = none,
+  fit: Bounds? = none,
   horizon: Count? = none,
   imitations: Count = 99,
   seed: Int = 1,
@@ -32,6 +33,7 @@ pub data Analysis {
   dimension: dimension.Choice,
   divergence: Curve,
   criteria: Criteria,
+  is_stretch_given: Bool = false,
   estimate: Estimate,
   horizon: Int,
   seed: Int,
@@ -163,7 +165,11 @@ pub fn analyze(signal: Series, settings: Settings) -> Analysis uses nothing {
     min_length: settings.min_stretch else (4 * embedding.delay),
   }
 
-  var estimate = exponent.estimate(curve, criteria)
+  var estimate = match settings.fit {
+    some(bounds) => exponent.estimate_given(bounds, curve, criteria)
+    none => exponent.estimate(curve, criteria)
+  }
+
   if estimate is :fitted(stretch) {
     far = divergence.follow(signal, embedding, fifth) catch TooShort(_) { curve }
     if exponent.falls_back(far, stretch.first * curve.stride) {
@@ -181,6 +187,7 @@ pub fn analyze(signal: Series, settings: Settings) -> Analysis uses nothing {
     dimension: dimension_choice,
     divergence: curve,
     criteria,
+    is_stretch_given: settings.fit is not none,
     estimate,
     horizon,
     seed: settings.seed,

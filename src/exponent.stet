@@ -10,6 +10,20 @@ pub data Criteria {
 // The times that the user gave for the stretch, in samples and including both.
 pub data Bounds { from: Int, to: Int } where 1 <= from < to <= 1_000_000_000
 
+pub Bounds is Shown {
+  fn text(self) -> Text { "{@from}:{@to}" }
+}
+
+pub Bounds is FromText {
+  misfit = "must be A:B, two whole numbers from 1 to 1000000000 with A below B"
+
+  fn read(text: Str) -> Bounds? {
+    (before, some(after)) = text.cut(':') else return none
+    (from, to) = (try before.to_int(), try after.to_int())
+    if 1 <= from < to <= 1_000_000_000 { Bounds { from, to } } else { none }
+  }
+}
+
 // The curve's last level, at `duration` samples, comes before the given stretch's end.
 pub data PastTheCurve { duration: Int }
 

@@ -30,7 +30,7 @@ data Export is Json {
   flat_part: FlatPart?,
 }
 
-data Exponent { per_sample: F64, per_time_unit: F64?, from: Int, to: Int }
+data Exponent { per_sample: F64, per_time_unit: F64?, from: Int, to: Int, given: Bool? }
 data Level { elapsed: Int, level: F64 }
 
 data Prediction {
@@ -161,6 +161,7 @@ fn exponent_of(stretch: Stretch, found: Analysis, interval: F64?) -> Exponent {
     per_time_unit: interval.map(time => per_sample / time),
     from: stretch.first * found.divergence.stride,
     to: stretch.last * found.divergence.stride,
+    given: if found.is_stretch_given { true } else { none },
   }
 }
 

@@ -25,6 +25,12 @@ test "there's no exponent per unit of time without an interval" {
     .contains(`"exponent":{"per_sample":0.05,"from":10,"to":50}`)
 }
 
+test "an exponent says if its stretch was given" {
+  found = Analysis { ..fixtures.thinned_analysis(), is_stretch_given: true }
+  expect text(Findings { analysis: found }, none)
+    .contains(`"exponent":{"per_sample":0.05,"from":10,"to":50,"given":true}`)
+}
+
 test "a reason is exported by its name alone" {
   (reason, name) = each(
     (Reason.curve_too_short, "curve_too_short"),

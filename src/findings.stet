@@ -1,6 +1,8 @@
 // Takes a recording through every check, from the samples as they were read to what's reported.
 import ./analysis { Analysis, Settings }
+import ./exponent { PastTheCurve }
 import ./imitations { Segment }
+import ./neighbors { TooShort }
 import ./ranges { Range }
 import ./series { Series }
 import ./trend { Degree, Trend }
@@ -59,8 +61,13 @@ fn answer_for(chosen: [F64], range: Range?, detrend: Degree?, settings: Settings
     return :refused(Refusal { message: reason.message })
   }
 
-  found = analysis.analyze(signal, settings) catch shortage {
-    return :refused(Refusal { message: shortage.message() })
+  found = analysis.analyze(signal, settings) catch failure {
+    message = match failure {
+      TooShort(shortage) => shortage.message()
+      PastTheCurve(excess) => excess.message()
+    }
+
+    return :refused(Refusal { message })
   }
 
   warned = warnings.find(chosen).moved_by(ranges.offset(range))

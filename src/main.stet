@@ -3,6 +3,7 @@ import cli
 import io
 import system
 import ./analysis { Count, CountOrZero, Settings }
+import ./exponent { Bounds }
 import ./export
 import ./findings { Findings }
 import ./parts { Comparison, PartCount }
@@ -29,13 +30,14 @@ data Options {
   window: CountOrZero?,  // neighbors are more than N samples apart (default: from the signal)
   steps: Count?,  // follow neighbors for N samples (default: up to 100 delays)
   min_stretch: Count?,  // the fewest samples in a straight stretch (default: 4 delays)
+  fit: Bounds?,  // fit the curve from A to B samples (default: the longest straight stretch)
   horizon: Count?,  // predict N samples ahead (default: the delay)
   imitations: Count = 99,  // how many imitations to rank the signal among
   seed: Int = 1,  // chooses the imitations
   json: Bool,  // print JSON, with every curve in full
 } where (from else 1) <= (to else from else 1), "--from is above --to"
 
-Options is cli.Cli { file as "FILE" }
+Options is cli.Cli { file as "FILE", fit as "--fit A:B" }
 
 fn Options.settings(self) -> Settings {
   Settings {
@@ -45,6 +47,7 @@ fn Options.settings(self) -> Settings {
     window: @window,
     steps: @steps,
     min_stretch: @min_stretch,
+    fit: @fit,
     horizon: @horizon,
     imitations: @imitations,
     seed: @seed,

@@ -145,9 +145,10 @@ fn exponent_lines(found: Analysis, interval: F64?) -> List<Text> {
       }
 
       stride = found.divergence.stride
+      basis = if found.is_stretch_given { " (given)" } else { "" }
       [
         rates,
-        "straight from {stretch.first * stride} to {stretch.last * stride} samples, "
+        "straight from {stretch.first * stride} to {stretch.last * stride} samples{basis}, "
           + "where distances grow {stretch.rise().exp().to_fixed(1)} times",
       ]
     }
