@@ -206,3 +206,12 @@ test "the largest settings are refused, and don't overflow" {
 
   expect analyze(signal, settings) fails TooShort { .. }
 }
+
+test "giving a modulated wave's stretch doesn't get it an exponent" {
+  signal = signals.series_of(signals.modulated(1000, 1.3, 1.0, 0.09))
+  settings = Settings { dimension: 3, steps: 20, window: 4, imitations: 1 }
+  found = analyze(signal, settings)
+  :fitted(stretch) = exponent.estimate(found.divergence, found.criteria) else panic("no stretch")
+  fit = Bounds { from: stretch.first, to: stretch.last }
+  expect analyze(signal, Settings { ..settings, fit }).estimate == :withheld(:neighbors_return(200))
+}

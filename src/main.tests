@@ -578,3 +578,50 @@ test "a part whose curve ends before the given stretch does is refused" with sce
     expect lines[3].starts_with("Part 2      samples 501 to 1001: delay 2, ")
   })
 }
+
+data Level is json.Json { elapsed: Int, level: F64 }
+
+// The textbook formula, in samples, on the levels that JSON gives.
+fn slope_through(levels: [Level]) -> F64 {
+  var times = 0.0, heights = 0.0, products = 0.0, squares = 0.0
+  for point in levels {
+    time = F64(point.elapsed)
+    times += time
+    heights += point.level
+    products += time * point.level
+    squares += time * time
+  }
+
+  count = F64(levels.size)
+  (count * products - times * heights) / (count * squares - times * times)
+}
+
+// Both signals are chaotic, and the Lorenz system's curve has a level every 2 samples.
+test "--fit fits just the levels from A to B, and changes nothing but the exponent" with scenarios {
+  (values, arguments, stretches) = each(
+    (signals.henon(600), "--json --imitations 2", [(2, 6), (2, 7), (2, 8), (3, 8)]),
+    (
+      signals.lorenz(3000),
+      "--json --imitations 2 --steps 402",
+      [(39, 110), (39, 111), (40, 110), (40, 111)],
+    ),
+  )
+
+  input = signals.as_input(values)
+  with_tool(() => {
+    searched = json.parse(run_command(arguments, input: input).stdout)
+    curve = searched.at("divergence").decode<List<Level>>()
+    for (from, to) in stretches {
+      given = json.parse(run_command("{arguments} --fit {from}:{to}", input: input).stdout)
+      for field in ["delay", "window", "dimension", "divergence", "unrelated_level", "prediction"] {
+        expect given.at(field).equals(searched.at(field))
+      }
+
+      within = curve.filter(point => from <= point.elapsed <= to)
+      fitted = given.at("exponent")
+      expect fitted.at("from").int() == within[0].elapsed
+      expect fitted.at("to").int() == within[within.size - 1].elapsed
+      expect fitted.at("per_sample").float().is_near(slope_through(within), 1e-12)
+    }
+  })
+}
