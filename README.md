@@ -200,6 +200,10 @@ Proved for every run that gives a report, and for each part that's analyzed:
   reported seed, made from the samples that the signal was tested on, and predicted with the signal's
   own delay, dimension, window and horizon. The rank is 1 plus the number of those that the signal
   didn't beat, so a tie never helps it.
+- **A given stretch.** With `--fit`, an exponent's line is fitted to the reported curve's levels from
+  A to B, all of them and no others, and there's no report if B is past the last level. If a run gives
+  a report both with and without `--fit`, the two have the same delay, window, dimension, curve and
+  rank.
 - **Verdict.** It's "consistent with chaos" exactly when there's an exponent and p ≤ 0.05.
 - **Warnings.** Those that are handed to the report or the JSON were found in the chosen samples as
   they were read, and have the recording's positions. The analysis is made from all the same samples,
@@ -208,13 +212,13 @@ Proved for every run that gives a report, and for each part that's analyzed:
 - **JSON.** The record that's encoded has the analysis's verdict, window, shortest stretch, rank and
   imitations' errors, and the range, the trend and the warnings. Its `segment.start` is a position in
   the recording. It has an exponent just when the analysis does, and `from` and `to` are the
-  `elapsed` times of the stretch's ends.
+  `elapsed` times of the stretch's ends. That exponent has `given` just when there's a `--fit`.
 
 Proved too, but by way of a check that's made on every run:
 - **Exponent.** There's one only if its stretch meets the five conditions above, for the reported
-  delay, dimension and shortest stretch. Each stretch is checked before it's taken. Nor is there one
-  if neighbors come back together, on the curve for a fifth of the samples whenever there's room for
-  it, and otherwise on the reported one.
+  delay, dimension and shortest stretch. Each stretch is checked before it's taken, even one that's
+  given. Nor is there one if neighbors come back together, on the curve for a fifth of the samples
+  whenever there's room for it, and otherwise on the reported one.
 - **Enough neighbors.** A search returns exactly as many different points as it was asked for, and
   refuses a series only if it's too short to give every point that many. The check is that building
   the search tree lost no point, and the program panics if it did.
@@ -225,9 +229,10 @@ out a panic, or says that an exponent is ever found.
 Only tested:
 - That the neighbors are the nearest, and that each stage works out the right numbers from them.
   These are compared with plain versions that search all pairs.
-- That a stretch which qualifies is found, and gives an exponent if neighbors stay apart, that the
-  exponent is its slope per sample, the reason that's given if there's none, and how long neighbors
-  are followed.
+- That a stretch which qualifies is found, or taken if it's given, and gives an exponent if neighbors
+  stay apart, that the exponent is its least-squares slope per sample, the reason that's given if
+  there's none, and how long neighbors are followed.
+- That A and B are read from `--fit` as they were typed, and that the plot marks the stretch.
 - That the decorrelation time, delay, dimension and exponent are right, on the logistic, Hénon and
   Lorenz systems, sine waves and noise, and that the exponent is on the Rössler system.
 - That the trend is the least-squares polynomial, its share of the variance, the smallest step after

@@ -53,6 +53,7 @@ pub spec fn follows_settings(found: Analysis, settings: Settings) -> Bool {
     and found.dimension.coordinates == (settings.dimension else found.dimension.coordinates)
     and found.window == (settings.window else found.window)
     and found.criteria.min_length == (settings.min_stretch else (4 * found.delay.samples))
+    and found.is_stretch_given == (settings.fit is not none)
     and found.horizon == (settings.horizon else found.delay.samples)
     and found.seed == settings.seed
 }
@@ -83,6 +84,18 @@ pub fn analyze(signal: Series, settings: Settings) -> Analysis uses nothing {
 
   claim if succeeds and result.estimate is :fitted(stretch) {
     exponent.is_long_and_straight(stretch, result.divergence, result.criteria)
+  }
+
+  // A given stretch lies on the reported curve, and no other is ever used in its place.
+  claim if succeeds and settings.fit is some(bounds) {
+    bounds.to <= (result.divergence.levels.size - 1) * result.divergence.stride
+      and if result.estimate is :fitted(stretch) {
+        exponent.has_just_the_levels_within(stretch, bounds, result.divergence)
+          and identical(
+            result.estimate,
+            exponent.estimate_given(bounds, result.divergence, result.criteria),
+          )
+      }
   }
 
   // There's no exponent if neighbors come back together within a fifth of the series. If that's too
@@ -193,4 +206,15 @@ pub fn analyze(signal: Series, settings: Settings) -> Analysis uses nothing {
     seed: settings.seed,
     ranking: ranking.rank(signal.values, plan),
   }
+}
+
+// Giving the stretch never changes the delay, the dimension, the curve or the rank.
+pub fn fit_changes_only_the_exponent(signal: Series, settings: Settings) -> ProofOnly<Bool> {
+  claim if succeeds { result }
+
+  given = analyze(signal, settings)
+  searched = analyze(signal, Settings { ..settings, fit: none })
+  proof_only(
+    identical(searched, Analysis { ..given, is_stretch_given: false, estimate: searched.estimate })
+  )
 }

@@ -99,6 +99,13 @@ pub spec fn comes_back_together(curve: Curve, start: Int) -> Bool {
   }
 }
 
+// The stretch has all of the curve's levels that lie within the bounds, and no others.
+pub spec fn has_just_the_levels_within(stretch: Stretch, bounds: Bounds, curve: Curve) -> Bool {
+  every i in 0..curve.levels.size {
+    (stretch.first <= i <= stretch.last) == (bounds.from <= i * curve.stride <= bounds.to)
+  }
+}
+
 // Takes the longest stretch that qualifies, and the earliest of those.
 pub fn estimate(curve: Curve, criteria: Criteria) -> Estimate {
   require curve.stride >= 1, criteria.earliest >= 0
@@ -115,7 +122,7 @@ pub fn estimate(curve: Curve, criteria: Criteria) -> Estimate {
   for length in reverse shortest..curve.levels.size - start {
     for first in start..curve.levels.size - length {
       if not rules_out_power_law(first, first + length) { break }
-      stretch = fit(curve.levels, first, first + length)
+      stretch = fit(curve.levels[first..=first + length], first)
       if shape_flaw(stretch, curve) is none { return :fitted(stretch) }
     }
   }
@@ -132,6 +139,13 @@ pub fn estimate(curve: Curve, criteria: Criteria) -> Estimate {
 pub fn estimate_given(bounds: Bounds, curve: Curve, criteria: Criteria) -> Estimate {
   require curve.stride >= 1
 
+  claim fails == (bounds.to > (curve.levels.size - 1) * curve.stride)
+  claim if succeeds and result is :fitted(stretch) {
+    has_just_the_levels_within(stretch, bounds, curve)
+      and is_long_and_straight(stretch, curve, criteria)
+      and identical(stretch, fit(curve.levels[stretch.first..=stretch.last], stretch.first))
+  }
+
   if bounds.to > curve.duration() { fail PastTheCurve { duration: curve.duration() } }
 
   first = bounds.from.ceil_div(curve.stride)
@@ -140,7 +154,7 @@ pub fn estimate_given(bounds: Bounds, curve: Curve, criteria: Criteria) -> Estim
     return :withheld(:given_stretch(flaw))
   }
 
-  stretch = fit(curve.levels, first, last)
+  stretch = fit(curve.levels[first..=last], first)
   if shape_flaw(stretch, curve) is some(flaw) { return :withheld(:given_stretch(flaw)) }
   :fitted(stretch)
 }
@@ -164,12 +178,15 @@ pub fn falls_back(curve: Curve, start: Int) -> Bool {
 // Unless the elapsed time grows 2.5 times along a stretch, even a power of time can look straight.
 fn rules_out_power_law(first: Int, last: Int) -> Bool { 2 * last >= 5 * first }
 
-fn fit(levels: [F64], first: Int, last: Int) -> Stretch {
-  claim result.first == first and result.last == last
+// This is given only the stretch's own levels, so that the others can't affect it. They start at
+// position `first` of the curve.
+fn fit(levels: [F64], first: Int) -> Stretch {
+  claim result.first == first and result.last == first + levels.size - 1
 
+  last = first + levels.size - 1
   middle = F64(last - first) / 2.0
   var sum = 0.0, covariance = 0.0, variance = 0.0
-  for i, level in levels[first..=last] {
+  for i, level in levels {
     offset = F64(i) - middle
     sum += level
     covariance += offset * level

@@ -102,6 +102,10 @@ fn Export.new(findings: Findings, interval: F64?) -> Export {
     == made.ranking.segment.start
       + (if findings.range is some(range) { range.first - 1 } else { 0 })
   claim (result.exponent is none) == (made.estimate is :withheld(_))
+  claim if result.exponent is some(exported) {
+    exported.given == (if made.is_stretch_given { some(true) } else { none })
+  }
+
   claim result.wild_samples == findings.warned.wild_samples
     and result.flat_part == findings.warned.flat_part
 

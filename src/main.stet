@@ -98,6 +98,7 @@ spec fn has_options(settings: Settings, options: Options) -> Bool {
     and settings.window == options.window
     and settings.steps == options.steps
     and settings.min_stretch == options.min_stretch
+    and settings.fit == options.fit
     and settings.horizon == options.horizon
     and settings.imitations == options.imitations
     and settings.seed == options.seed
