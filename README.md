@@ -180,57 +180,60 @@ lines, from 1. JSON has a field for each warning that's given.
   and `last`.
 
 ## What's proved, and what's tested
+The proofs cover which samples and options are used, and the rules that decide the answer. **Reading
+the input, working out the numbers and printing them are only tested.** So no proof says that a delay,
+a dimension or an exponent is right, or that a signal that's called chaotic really is.
+
 Proved for every run that gives a report, and for each part that's analyzed:
-- **Range.** The samples that are examined are just those from `--from` to `--to`. Two recordings of
-  the same length that agree on those get the same findings, or the same refusal.
+- **Range.** Only the samples from `--from` to `--to` count. Two recordings of the same length that
+  agree on those get the same answer, or the same refusal.
 - **Parts.** There are as many as you asked for, and they end where the rule says, so no chosen sample
-  is left out or used twice. Each part's findings or refusal are exactly what its range gets alone.
-  "The same in every part" is decided by its rule. There's a mean just when two or more parts are
-  consistent with chaos, and its count is their number.
-- **Options.** The analysis that's handed to the report or the JSON has the delay, dimension, window,
-  shortest stretch, horizon and seed that you gave. `--detrend`, `--steps` and `--max-dimension` reach
-  their stages. That the stages obey those three, and that `--column` and `--skip` work, is only
-  tested.
-- **Defaults.** Otherwise the window is four decorrelation times or four delays, whichever is longer,
-  the shortest stretch is four delays and the horizon is one, all by the reported delay.
-- **Neighbors.** False neighbors, the divergence curve, the check for neighbors that come back
-  together, the signal's prediction and each imitation's all search with the reported window and
-  delay. A search never returns a point inside the window.
-- **Rank.** There's one error for each requested imitation. The nth is that of imitation n of the
-  reported seed, made from the samples that the signal was tested on, and predicted with the signal's
-  own delay, dimension, window and horizon. The rank is 1 plus the number of those that the signal
-  didn't beat, so a tie never helps it.
-- **A given stretch.** With `--fit`, an exponent's line is fitted to the reported curve's levels from
-  A to B, all of them and no others, and there's no report if B is past the last level. If a run gives
-  a report both with and without `--fit`, the two have the same delay, window, dimension, curve and
-  rank.
+  is left out or used twice. Each part gets exactly the answer or refusal that its range gets alone.
+  "The same in every part" follows its rule. There's a mean just when two or more parts are consistent
+  with chaos, and its count is their number.
+- **Options.** The delay, dimension, window, shortest stretch, horizon and seed are the ones that you
+  gave. `--detrend`, `--steps` and `--max-dimension` are passed on unchanged, but that they're obeyed is
+  only tested.
+- **Defaults.** If you don't give them, the window is four decorrelation times or four delays,
+  whichever is longer, the shortest stretch is four delays, and the horizon is one delay.
+- **Neighbors.** Every search for neighbors uses the reported window and delay, even in an imitation,
+  and never returns a point inside the window. That each stage takes its neighbors only from those
+  searches is only tested.
+- **Rank.** There's one prediction error for each imitation that you asked for. Each imitation is made
+  with the reported seed, from the samples that the signal was tested on, and takes the same test. The
+  rank is 1 plus the number that the signal didn't beat, so a tie never helps it.
+- **A given stretch.** With `--fit`, an exponent's stretch has all of the curve's levels from A to B,
+  and no other level affects its line. That each of them counts in the slope is only tested. If B is
+  past the last level, there's no answer. If a run is answered both with and without `--fit`, the two
+  have the same delay, window, dimension, curve and rank.
 - **Verdict.** It's "consistent with chaos" exactly when there's an exponent and p ≤ 0.05.
-- **Warnings.** Those that are handed to the report or the JSON were found in the chosen samples as
-  they were read, and have the recording's positions. The analysis is made from all the same samples,
-  and isn't given the warnings. A flat part is found exactly when its rule is met, and it's the run
-  that the rule names.
-- **JSON.** The record that's encoded has the analysis's verdict, window, shortest stretch, rank and
-  imitations' errors, and the range, the trend and the warnings. Its `segment.start` is a position in
-  the recording. It has an exponent just when the analysis does, and `from` and `to` are the
-  `elapsed` times of the stretch's ends. That exponent has `given` just when there's a `--fit`.
+- **Warnings.** They judge the chosen samples as they were read, and give the recording's positions.
+  The analysis is given all the same samples, and never sees a warning. A flat part is found exactly
+  when its rule is met, and it's the run that the rule names.
+- **JSON.** Its verdict, window, shortest stretch, rank, imitations' errors, range, trend and warnings
+  are the ones that were found, and `segment.start` is a position in the recording. It has an exponent
+  just when one was found. That has `from` and `to` at the `elapsed` times of the stretch's ends, and
+  has `given` just when there's a `--fit`.
 
 Proved too, but by way of a check that's made on every run:
-- **Exponent.** There's one only if its stretch meets the five conditions above, for the reported
-  delay, dimension and shortest stretch. Each stretch is checked before it's taken, even one that's
-  given. Nor is there one if neighbors come back together, on the curve for a fifth of the samples
-  whenever there's room for it, and otherwise on the reported one.
+- **Exponent.** There's one only if its stretch, whether found or given, meets the five conditions
+  above, and its neighbors don't come back together by the rule above. Some regular waves pass both
+  checks.
 - **Enough neighbors.** A search returns exactly as many different points as it was asked for, and
-  refuses a series only if it's too short to give every point that many. The check is that building
+  refuses only if there are too few samples to give every point that many. The check is that building
   the search tree lost no point, and the program panics if it did.
 
 The compiler also checks that the analysis uses no clock, file or fresh randomness. No proof rules
-out a panic, or says that an exponent is ever found.
+out a panic, or says that a recording is ever accepted or an exponent ever found.
 
 Only tested:
-- That the neighbors are the nearest, and that each stage works out the right numbers from them.
-  These are compared with plain versions that search all pairs.
+- That `--column` and `--skip` work, and that scaling the samples for the analysis keeps each of them.
+- That the neighbors are the nearest, and that each stage works out the right numbers from them,
+  including the time of each of the curve's levels. These are compared with plain versions that search
+  all pairs.
 - That a stretch which qualifies is found, or taken if it's given, and gives an exponent if neighbors
-  stay apart, that the exponent is its least-squares slope per sample, the reason that's given if
+  stay apart.
+- That the exponent is the stretch's least-squares slope per sample, the reason that's given if
   there's none, and how long neighbors are followed.
 - That A and B are read from `--fit` as they were typed, and that the plot marks the stretch.
 - That the decorrelation time, delay, dimension and exponent are right, on the logistic, Hénon and
@@ -242,5 +245,6 @@ Only tested:
 - That a sample is called wild exactly when it meets the rule, in any unit.
 - That imitations with different numbers differ, that each has the signal's spectrum, and that linear
   noise ranks fairly.
-- That every sample is read in order or the input is refused, the text of the report and the JSON,
-  and that a run can be repeated exactly, on one core or several.
+- That every sample is read in order or the input is refused.
+- The text of the report, and the rest of the JSON, such as the exponent's value, p and `same_verdict`.
+- That a run can be repeated exactly, on one core or several.
