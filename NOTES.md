@@ -1,10 +1,7 @@
 # Notes
 
 ## Open questions about the spec
-- **Should `--fit` give an exponent for a stretch that isn't long enough and straight?** Its ticket
-  doesn't say, and SPEC.md allows no exponent without such a stretch. So rules 2 and 8 hold for a given
-  stretch too. If it breaks one, there's no exponent, the report says why, and it exits with 0. The
-  longest stretch is never used in its place.
+None.
 
 ## Rules that must always hold
 1. Points that are too close together in time are never counted as neighbors.
