@@ -22,3 +22,6 @@ check fit.to_the_end --fit 3:9 --steps 9 --imitations 19 --interval 0.5
 check fit_logistic --fit 1:7 --imitations 19
 check fit_thinned --fit 15:121 --imitations 19 --interval 0.2
 check fit_parts --fit 3:8 --from 51 --parts 3 --imitations 19 --interval 0.1
+check sticking --imitations 19
+check two_flat_parts --from 102 --imitations 19
+check two_flat_parts.too_few --from 101 --imitations 19
