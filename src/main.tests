@@ -214,10 +214,10 @@ test "a sample is called wild just if it's far outside the range, in any unit" (
   })
 }
 
-type LongerLength = Int where 60 <= it <= 500
+type LongerLength = Int where 60 <= it <= 1000
 
 // The runs are near both limits, and often tie or lie at an end of the series.
-test "the first of the longest runs is reported just if it's long enough" (
+test "flat parts are reported just if together they hold a twentieth of the samples" (
   length: LongerLength,
   seed: u16,
 ) with scenarios {
@@ -228,10 +228,13 @@ test "the first of the longest runs is reported just if it's long enough" (
     values = stuck(values, first, first + size - 1)
   }
 
-  var start = 0, longest = 0
+  var start = 0, longest = 0, count = 0, held = 0
   for at in 0..length {
     size = values[at..].find_where(value => value != values[at]) else (length - at)
     if size > longest { (start, longest) = (at, size) }
+    if size >= 20 and (at == 0 or values[at - 1] != values[at]) {
+      (count, held) = (count + 1, held + size)
+    }
   }
 
   if longest == length { return }  // That's refused.
@@ -240,13 +243,21 @@ test "the first of the longest runs is reported just if it's long enough" (
   with_tool(() => {
     printed = warnings_in(run_command(undemanding, input: input))
     exported = run_command("{undemanding} --json", input: input).stdout
-    if longest >= 20 and F64(longest) >= F64(length) / 20.0 {
+    if F64(held) >= F64(length) / 20.0 {
       (from, to) = (start + 1, start + longest)
-      expect printed.last()
-        == "Warning     samples {from} to {to} are all the same (this can distort the exponent)"
-      expect exported.contains("\"flat_part\":\{\"first\":{from},\"last\":{to}}")
+      words = if count == 1 {
+        "samples {from} to {to} are all the same (this can distort the exponent)"
+      } else {
+        "{count} flat parts hold {held} samples, the longest from {from} to {to} "
+          + "(they can fake chaos or hide it)"
+      }
+
+      expect printed.last() == "Warning     {words}"
+      expect exported.contains(
+        "\"flat_part\":\{\"first\":{from},\"last\":{to},\"count\":{count},\"samples\":{held}}"
+      )
     } else {
-      expect not printed.join("").contains("the same") and not exported.contains("flat_part")
+      expect printed.all(line => line.contains("wild")) and not exported.contains("flat_part")
     }
   })
 }

@@ -15,14 +15,10 @@ const min_flat_samples = 20
 pub fn find(samples: [F64]) -> Warnings {
   require not samples.is_empty()
 
-  // There's a warning just if some run is long enough, and it names the first of the longest.
+  // There's a warning just if a twentieth of the samples are stuck, however they're spread out.
+  claim (result.flat_part is not none) == (20 * count_stuck(samples, samples.size) >= samples.size)
   claim if result.flat_part is some(flat) {
-    is_first_longest_run(samples, flat.first - 1, flat.last)
-      and is_long_enough(samples, flat.last - flat.first + 1)
-  } else {
-    every start: Int, end: Int {
-      not (is_run(samples, start, end) and is_long_enough(samples, end - start))
-    }
+    is_first_longest_run(samples, flat.first - 1, flat.last) and flat.last - flat.first + 1 >= 20
   }
 
   Warnings { wild_samples: wild_samples(samples), flat_part: flat_part(samples) }
@@ -112,6 +108,11 @@ spec fn is_first_longest_run(samples: [F64], start: Int, end: Int) -> Bool {
   }
 }
 
-spec fn is_long_enough(samples: [F64], length: Int) -> Bool {
-  length >= 20 and 20 * length >= samples.size
+// The sample is one of 20 in a row that are equal.
+spec fn is_stuck(samples: [F64], at: Int) -> Bool {
+  any start in at - 19..=at { is_run(samples, start, start + 20) }
+}
+
+spec fn count_stuck(samples: [F64], end: Int) -> Int {
+  range_list(0, end).count(at => is_stuck(samples, at))
 }
