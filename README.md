@@ -76,8 +76,8 @@ These can mislead it:
 - **A good rank without chaos.** Drift or a regular oscillation can earn one. So can linear noise,
   more often than p says, if it's strongly skewed or rings for much of the recording.
 - **Glitches.** Every finite number is a sample. One stand-in for a missing value, such as -9999, can
-  ruin a chaotic signal's rank, and a flat part of the recording lowers its exponent. There's a
-  warning only if the fault meets a rule below. Leave it out with `--from` or `--to`.
+  ruin a chaotic signal's rank, and flat parts can lower or remove its exponent, or give noise one.
+  There's a warning only if the fault meets a rule below. Leave it out with `--from` or `--to`.
 - **A recording that changes.** One that ends in noise can still be called chaotic as a whole. Check
   it with `--parts`.
 - **Clean waves.** Their mutual information is nearly flat, so if the period is a whole number of
@@ -171,13 +171,16 @@ lines, from 1. JSON has a field for each warning that's given.
 
     Warning     wild samples: 1, the first at sample 1500 (they can ruin the rank)
     Warning     samples 1001 to 1600 are all the same (this can distort the exponent)
+    Warning     7 flat parts hold 696 samples, the longest from 63 to 182 (they can fake chaos or hide it)
 
 - **Wild samples.** Of n samples, the lowest n/20 and the highest n/20, rounded down, are set aside.
   A sample is wild if it's outside the range of the rest by more than five times that range's width,
   even if that's 0. JSON has `wild_samples`, with `count` and `first`.
-- **A flat part.** This is the longest run of consecutive equal samples, and the earliest of those, if
-  it has at least 20 samples and at least a twentieth of them all. JSON has `flat_part`, with `first`
-  and `last`.
+- **Flat parts.** A flat part is a run of 20 or more consecutive equal samples. There's a warning if
+  together they hold at least a twentieth of the samples. One gets the second line above, and several
+  get the third, which names the earliest of the longest. JSON has `flat_part`, with that one's `first`
+  and `last`, their `count`, and the `samples` that they hold. A sensor that sticks for under 20 samples
+  at a time gets no warning, however often it does.
 
 ## What's proved, and what's tested
 The proofs cover which samples and options are used, and the rules that decide the answer. **Reading
@@ -208,8 +211,8 @@ Proved for every run that gives a report, and for each part that's analyzed:
   have the same delay, window, dimension, curve and rank.
 - **Verdict.** It's "consistent with chaos" exactly when there's an exponent and p ≤ 0.05.
 - **Warnings.** They judge the chosen samples as they were read, and give the recording's positions.
-  The analysis is given all the same samples, and never sees a warning. A flat part is found exactly
-  when its rule is met, and it's the run that the rule names.
+  The analysis is given all the same samples, and never sees a warning. The warning of flat parts is
+  given exactly when its rule is met, with the right count, number of samples and longest run.
 - **JSON.** Its verdict, window, shortest stretch, rank, imitations' errors, range, trend and warnings
   are the ones that were found, and `segment.start` is a position in the recording. It has an exponent
   just when one was found. That has `from` and `to` at the `elapsed` times of the stretch's ends, and

@@ -310,7 +310,8 @@ test "every position that's reported for a range is the recording's" with scenar
     expect exported.contains(`"samples":500,"range":{"first":101,"last":600,"of":700},`)
     expect exported.contains("\"segment\":\{\"start\":{start},\"length\":{length}}")
     expect exported.contains(
-      `"wild_samples":{"count":1,"first":400},"flat_part":{"first":301,"last":330}`
+      `"wild_samples":{"count":1,"first":400},`
+        + `"flat_part":{"first":301,"last":330,"count":1,"samples":30}`
     )
   })
 }

@@ -222,8 +222,14 @@ fn warning_entries(warned: Warnings) -> Text {
   }
 
   if warned.flat_part is some(flat) {
+    place = "{flat.first} to {flat.last}"
     lines.push(
-      "samples {flat.first} to {flat.last} are all the same (this can distort the exponent)"
+      if flat.count == 1 {
+        "samples {place} are all the same (this can distort the exponent)"
+      } else {
+        "{flat.count} flat parts hold {flat.samples} samples, the longest from {place} "
+          + "(they can fake chaos or hide it)"
+      }
     )
   }
 

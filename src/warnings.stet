@@ -4,7 +4,9 @@ import big { Integer }
 
 pub data Warnings { wild_samples: WildSamples? = none, flat_part: FlatPart? = none }
 pub data WildSamples { count: Int, first: Int }
-pub data FlatPart { first: Int, last: Int }
+
+// `first` and `last` are those of the longest of `count` flat parts, which hold `samples` in all.
+pub data FlatPart { first: Int, last: Int, count: Int, samples: Int }
 
 // A sample is wild if it's outside the range of most samples by more than this many widths.
 const wild_widths = 5
@@ -18,7 +20,10 @@ pub fn find(samples: [F64]) -> Warnings {
   // There's a warning just if a twentieth of the samples are stuck, however they're spread out.
   claim (result.flat_part is not none) == (20 * count_stuck(samples, samples.size) >= samples.size)
   claim if result.flat_part is some(flat) {
-    is_first_longest_run(samples, flat.first - 1, flat.last) and flat.last - flat.first + 1 >= 20
+    is_first_longest_run(samples, flat.first - 1, flat.last)
+      and flat.last - flat.first + 1 >= 20
+      and flat.count == count_flat_starts(samples, samples.size)
+      and flat.samples == count_stuck(samples, samples.size)
   }
 
   Warnings { wild_samples: wild_samples(samples), flat_part: flat_part(samples) }
@@ -38,6 +43,8 @@ pub fn Warnings.moved_by(self, offset: Int) -> Warnings {
     result.flat_part is some(moved)
       and moved.first - flat.first == offset
       and moved.last - flat.last == offset
+      and moved.count == flat.count
+      and moved.samples == flat.samples
   } else {
     result.flat_part is none
   }
@@ -45,6 +52,7 @@ pub fn Warnings.moved_by(self, offset: Int) -> Warnings {
   Warnings {
     wild_samples: @wild_samples.map(wild => WildSamples { ..wild, first: wild.first + offset }),
     flat_part: @flat_part.map(flat => FlatPart {
+      ..flat,
       first: flat.first + offset,
       last: flat.last + offset,
     }),
@@ -74,9 +82,36 @@ fn exact(sample: F64) -> Integer {
 }
 
 fn flat_part(samples: [F64]) -> FlatPart? {
+  (count, held) = flat_totals(samples)
+  if held < samples.size.ceil_div(20) { return none }
+
   (start, end) = longest_run(samples)
-  if end - start < max(min_flat_samples, samples.size.ceil_div(20)) { return none }
-  FlatPart { first: start + 1, last: end }
+  FlatPart { first: start + 1, last: end, count, samples: held }
+}
+
+// Returns how many flat parts there are, and how many samples they hold.
+fn flat_totals(samples: [F64]) -> (Int, Int) {
+  claim result.0 == count_flat_starts(samples, samples.size)
+  claim result.1 == count_stuck(samples, samples.size)
+
+  var count = 0, held = 0, start = 0
+  while start < samples.size {
+    invariant start == samples.size or starts_run(samples, start)
+    invariant count == count_flat_starts(samples, start) and held == count_stuck(samples, start)
+
+    var end = start + 1
+    while end < samples.size and samples[end] == samples[end - 1] {
+      invariant is_run(samples, start, end)
+
+      end += 1
+    }
+
+    proof counts_along_run(samples, start, end, end)
+    if end - start >= min_flat_samples { (count, held) = (count + 1, held + end - start) }
+    start = end
+  }
+
+  (count, held)
 }
 
 // Returns the range of its indexes.
@@ -115,4 +150,31 @@ spec fn is_stuck(samples: [F64], at: Int) -> Bool {
 
 spec fn count_stuck(samples: [F64], end: Int) -> Int {
   range_list(0, end).count(at => is_stuck(samples, at))
+}
+
+spec fn starts_run(samples: [F64], at: Int) -> Bool {
+  0 <= at < samples.size and (at == 0 or samples[at] != samples[at - 1])
+}
+
+spec fn count_flat_starts(samples: [F64], end: Int) -> Int {
+  range_list(0, end).count(at => starts_run(samples, at) and is_run(samples, at, at + 20))
+}
+
+// A whole run's samples are either all stuck or none are, and only its first starts a flat part.
+proof fn counts_along_run(samples: [F64], start: Int, end: Int, reached: Int) {
+  require is_run(samples, start, end), start <= reached <= end
+  require starts_run(samples, start), end == samples.size or starts_run(samples, end)
+  claim count_stuck(samples, reached)
+    == count_stuck(samples, start) + (if end - start >= 20 { reached - start } else { 0 })
+  claim count_flat_starts(samples, reached)
+    == count_flat_starts(samples, start) + Int(end - start >= 20 and reached > start)
+
+  if reached > start {
+    counts_along_run(samples, start, end, reached - 1)
+    prove if end - start >= 20 {
+      is_run(samples, min(reached - 1, end - 20), min(reached - 1, end - 20) + 20)
+    }
+
+    prove is_stuck(samples, reached - 1) == (end - start >= 20)
+  }
 }

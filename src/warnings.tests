@@ -31,8 +31,24 @@ fn flat_among(length: Size, run: Size) -> FlatPart? {
 
 test flat_among {
   200, 19  => none
-  200, 20  => FlatPart { first: 181, last: 200 }
+  200, 20  => FlatPart { first: 181, last: 200, count: 1, samples: 20 }
   1000, 49 => none
-  1000, 50 => FlatPart { first: 951, last: 1000 }
+  1000, 50 => FlatPart { first: 951, last: 1000, count: 1, samples: 50 }
   1001, 50 => none
+}
+
+// The runs come first, each right after the one before, and the other samples all differ.
+fn flat_in_runs(length: Size, runs: [Size]) -> FlatPart? {
+  var samples = List<F64>()
+  for at, run in runs { samples.grow_by(run, F64(at)) }
+  while samples.size < length { samples.push(F64(samples.size)) }
+  flat_part(samples)
+}
+
+test flat_in_runs {
+  1000, [20, 30]         => FlatPart { first: 21, last: 50, count: 2, samples: 50 }
+  1001, [20, 30]         => none
+  1000, [19, 30, 19]     => none
+  1000, [20, 25, 19, 25] => FlatPart { first: 21, last: 45, count: 3, samples: 70 }
+  57, [19, 19, 19]       => none
 }
