@@ -25,3 +25,4 @@ check fit_parts --fit 3:8 --from 51 --parts 3 --imitations 19 --interval 0.1
 check sticking --imitations 19
 check two_flat_parts --from 102 --imitations 19
 check two_flat_parts.too_few --from 101 --imitations 19
+check four_digits --parts 2 --imitations 19
