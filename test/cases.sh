@@ -26,3 +26,5 @@ check sticking --imitations 19
 check two_flat_parts --from 102 --imitations 19
 check two_flat_parts.too_few --from 101 --imitations 19
 check four_digits --parts 2 --imitations 19
+check one_changed --parts 2 --imitations 19
+check float_error --parts 2 --imitations 19
