@@ -1,3 +1,4 @@
+import printf
 import random
 import ./export
 import ./findings { Findings }
@@ -19,6 +20,43 @@ fn exponent_of(samples: [F64]) -> F64? {
 test "chaotic maps get their published exponents, within 5%" {
   expect (exponent_of(signals.logistic(1000)) else 0.0).is_near(0.693, 0.035)
   expect (exponent_of(signals.henon(1000)) else 0.0).is_near(0.419, 0.021)
+}
+
+type Digits = Int where 3 <= it <= 6
+type Changes = Int where 0 <= it <= 3
+
+// This is given decimals or significant digits. A few samples may then be moved far less than they
+// were rounded, and all may get the float error that comes of subtracting a baseline.
+test "a chaotic map keeps a low dimension and its exponent, however it's written down" (
+  is_henon: Bool,
+  digits: Digits,
+  are_significant: Bool,
+  changes: Changes,
+  has_baseline: Bool,
+  seed: u8,
+) {
+  set_time_limit(120s)
+
+  (exact, rate) = if is_henon {
+    (signals.henon(2300), 0.419)
+  } else {
+    (signals.logistic(2300), 0.693)
+  }
+
+  var rng = random.new(seed)
+  var samples = exact[seed..][..2000].map(sample => {
+    written = printf.format_double(sample, if are_significant { 'g' } else { 'f' }, digits)
+    baseline = if has_baseline { F64(rng.below(9)) } else { 0.0 }
+    (written.to_float() else panic("a number")) + baseline - baseline
+  })
+
+  for _ in 0..changes { samples[rng.below(2000)] += F64(10).powi(-digits - 2) }
+  found = analyze(signals.series_of(samples), Settings { steps: 20, imitations: 1 })
+
+  // The logistic map needs just one, but rounding that README.md's rule doesn't cover can add one.
+  expect found.dimension.coordinates == 2 or (not is_henon and found.dimension.coordinates == 1)
+  :fitted(stretch) = found.estimate else panic("there's no exponent")
+  expect stretch.exponent_per_sample(found.divergence).is_near(rate, 0.2 * rate)
 }
 
 test "the Lorenz system gets its published exponent, within 20%" {
