@@ -46,9 +46,11 @@ None.
   before those on its shape. The plot marks a stretch only if it gives an exponent.
 - When neighbors are checked for coming back together, both the higher level and the lower one have
   to be at or after the stretch's start. A fifth is used even if `--steps` is longer.
-- For false neighbors and the divergence curve, a distance counts as at least the smallest step
-  between the signal's values, kept between 1e-9 and 0.05 standard deviations. With `--detrend`, the
-  step is measured before subtracting, and put in standard deviations of what's left.
+- For own steps, samples have the same value if a chain of gaps of at most a billionth links them. With
+  `--detrend`, that's a billionth of the standard deviation before subtracting. The smallest step is
+  between any two samples that differ at all.
+- Steps apply to the level of unrelated points too. They never change which neighbor is nearest, and
+  the sample that tests whether a neighbor is false doesn't add its step.
 - An exponent is always positive. A flat curve gives none, and the report says that neighbors hardly
   separate.
 - An imitation keeps the signal's spectrum exactly, and its values only approximately.

@@ -69,6 +69,17 @@ JSON's reason is `neighbors_return`.
 Treat the exponent as an estimate. On clean maps it came within about 6% of the published value, and
 on clean flows within about 25%. Noise and coarse rounding lower it.
 
+Rounding can put different states in one place. So for false neighbors and the divergence curve, two
+points count as at least as far apart as the largest *step* among the samples that either then holds.
+- Every sample has at least the smallest step between the signal's values.
+- If over 1% of the different values occur more than once, each sample with such a value has its own
+  step: the gap to the nearest other value. Here, samples within a billionth of a standard deviation
+  have the same value.
+- A step is kept between a billionth and 0.05 of a standard deviation.
+
+This covers samples that are written to a few significant digits, or that stray a little from their
+grid. If too few values repeat, or the rounding is very coarse, the dimension can still be too high.
+
 These can mislead it:
 - **Modulated or growing waves.** A wave whose frequency or size changes can still get an exponent,
   and be called consistent with chaos, if its pattern doesn't repeat within a fifth of the recording.
@@ -123,8 +134,8 @@ Otherwise a position past the end exits with 1.
 ## Removing drift
 `--detrend D`, from 1 to 5, subtracts from the chosen samples their least-squares polynomial of
 degree D in time. The analysis and the imitations use what's left, but warnings judge the samples as
-they were read. The smallest step between values, which stands for the instrument's rounding, is
-also measured before subtracting.
+they were read. The steps between values, which stand for the instrument's rounding, are also
+measured before subtracting, and put in standard deviations of what's left.
 
     Trend       degree 1 removed, 25.0% of the variance
 
@@ -234,6 +245,7 @@ Only tested:
 - That the neighbors are the nearest, and that each stage works out the right numbers from them,
   including the time of each of the curve's levels. These are compared with plain versions that search
   all pairs.
+- That each sample gets the step that the rule gives it, and that a rounded map keeps its exponent.
 - That a stretch which qualifies is found, or taken if it's given, and gives an exponent if neighbors
   stay apart.
 - That the exponent is the stretch's least-squares slope per sample, the reason that's given if
@@ -241,7 +253,7 @@ Only tested:
 - That A and B are read from `--fit` as they were typed, and that the plot marks the stretch.
 - That the decorrelation time, delay, dimension and exponent are right, on the logistic, Hénon and
   Lorenz systems, sine waves and noise, and that the exponent is on the Rössler system.
-- That the trend is the least-squares polynomial, its share of the variance, the smallest step after
+- That the trend is the least-squares polynomial, its share of the variance, the steps after
   removing it, and when samples are nothing but a trend.
 - The parts' mean exponent and its standard deviation, that parts are refused together only if each
   would be alone, and that each part's JSON is what it prints alone.

@@ -48,10 +48,12 @@ fn first_near_best(curve: [Trial]) -> Int {
 fn false_share(signal: Series, embedding: Embedding) -> F64 {
   index = Index(signal.values, embedding, embedding.delay, 1)
   next = embedding.span() + embedding.delay
+  resolutions = embedding.largest_coordinates(signal.resolutions)
   verdicts = parallel.filled_by(index.point_count(), time => {
     neighbor = index.nearest(time)[0]
     jump = (signal.values[time + next] - signal.values[neighbor.time + next]).abs()
-    is_false(neighbor.squared_distance.sqrt(), jump, signal.resolution)
+    resolution = max(resolutions[time], resolutions[neighbor.time])
+    is_false(neighbor.squared_distance.sqrt(), jump, resolution)
   })
 
   F64(verdicts.count(verdict => verdict)) / F64(verdicts.size)

@@ -41,15 +41,15 @@ test is_false {
 }
 
 test "the share of false neighbors is what a search of all pairs gives" (setup: Setup) {
-  signal = signals.series_of(signals.noise(60, 0.9, setup.seed))
+  signal = setup.signal(is_rounded: each(false, true))
   next = setup.dimension * setup.delay
   points = 60 - next
   var false_count = 0
   for time in 0..points {
     other = setup.neighbors_of(signal.values, points, time)[0]
-    distance = setup.distance(signal.values, time, other)
+    distance = setup.counted_distance(signal, time, other)
     jump = (signal.values[time + next] - signal.values[other + next]).abs()
-    is_pulled_away = jump > 10.0 * max(distance, signal.resolution)
+    is_pulled_away = jump > 10.0 * distance
     if is_pulled_away or distance * distance + jump * jump > 4.0 { false_count += 1 }
   }
 

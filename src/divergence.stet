@@ -30,9 +30,13 @@ pub fn follow(signal: Series, embedding: Embedding, steps: Int) -> Curve {
   count = index.point_count()
   partners = parallel.filled_by(count, time => index.nearest(time)[0].time)
   stride = steps.ceil_div(max_intervals)
-  levels =
-    parallel.filled_by(steps / stride + 1, i => level(signal, embedding, partners, i * stride))
-  Curve { stride, levels, unrelated_level: level(signal, embedding, shuffled_times(count), 0) }
+  resolutions = embedding.largest_coordinates(signal.resolutions)
+  levels = parallel.filled_by(steps / stride + 1, i => {
+    level(signal.values, resolutions, embedding, partners, i * stride)
+  })
+
+  unrelated_level = level(signal.values, resolutions, embedding, shuffled_times(count), 0)
+  Curve { stride, levels, unrelated_level }
 }
 
 fn shuffled_times(count: Size) -> List<Int> {
@@ -41,13 +45,19 @@ fn shuffled_times(count: Size) -> List<Int> {
   times
 }
 
-// Points that were rounded to one place are taken to be one step of the resolution apart.
-fn level(signal: Series, embedding: Embedding, partners: [Int], elapsed: Int) -> F64 {
-  least = signal.resolution * signal.resolution
+// There's a resolution for each point, and a pair is taken to be at least the coarser one apart.
+fn level(
+  values: [F64],
+  resolutions: [F64],
+  embedding: Embedding,
+  partners: [Int],
+  elapsed: Int,
+) -> F64 {
   var sum = 0.0
   for time, partner in partners {
-    squared = embedding.squared_distance(signal.values, time + elapsed, partner + elapsed)
-    sum += max(squared, least).ln() / 2.0
+    squared = embedding.squared_distance(values, time + elapsed, partner + elapsed)
+    least = max(resolutions[time + elapsed], resolutions[partner + elapsed])
+    sum += max(squared, least * least).ln() / 2.0
   }
 
   sum / F64(partners.size)

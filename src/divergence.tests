@@ -38,13 +38,13 @@ test "a long curve is thinned, and keeps its time scale" {
 }
 
 test "the curve is what a search of all pairs gives" (setup: Setup) {
-  signal = signals.series_of(signals.noise(60, 0.9, setup.seed))
+  signal = setup.signal(is_rounded: each(false, true))
   points = 60 - (setup.dimension - 1) * setup.delay - setup.ahead
   var sums = List.filled(setup.ahead + 1, 0.0)
   for time in 0..points {
     other = setup.neighbors_of(signal.values, points, time)[0]
     for step, edit sum in sums {
-      sum += max(setup.distance(signal.values, time + step, other + step), signal.resolution).ln()
+      sum += setup.counted_distance(signal, time + step, other + step).ln()
     }
   }
 

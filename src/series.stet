@@ -3,9 +3,9 @@ import math
 import ./trend { Degree, Trend }
 
 pub type Series {
-  pub readonly values: List<F64>,  // These have a mean of 0 and a standard deviation of 1.
-  pub readonly resolution: F64,    // A distance below this is lost in the instrument's rounding.
-  pub readonly trend: Trend?,      // This was removed from the values.
+  pub readonly values: List<F64>,       // These have a mean of 0 and a standard deviation of 1.
+  pub readonly resolutions: List<F64>,  // For each value, a smaller distance is lost in rounding.
+  pub readonly trend: Trend?,           // This was removed from the values.
 }
 
 pub table Unusable | message: Str {
@@ -32,16 +32,17 @@ pub fn Series.new(samples: [F64], detrend: Degree? = none) -> Series {
 
   values = standardized(if detrend is none { copy samples } else { without_offset(samples) })
 
-  // This is measured first, since subtracting a trend hides the instrument's steps.
-  step = smallest_step(values)
-  degree = detrend else return Series { values, resolution: resolution_for(step), trend: none }
+  // These are measured first, since subtracting a trend hides the instrument's steps.
+  steps = rounding_steps(values)
+  degree = detrend
+    else return Series { values, resolutions: steps.map(resolution_for), trend: none }
 
   (left, removed) = trend.remove(values, degree)
   deviation = root_mean_square(left)
   if deviation < least_left { fail Unusable.only_a_trend }
   Series {
     values: standardized(left),
-    resolution: resolution_for(step / deviation),
+    resolutions: steps.map(step => resolution_for(step / deviation)),
     trend: removed,
   }
 }
@@ -79,15 +80,52 @@ fn standardized(samples: [F64]) -> List<F64> {
   centered.map(sample => sample / deviation)
 }
 
-fn smallest_step(values: [F64]) -> F64 {
-  levels = values.sorted_by(value => value)
+// Rounding makes values repeat, and needn't be equally coarse everywhere. So a value that repeats
+// has its own step, unless so few do that it could be chance. The others have the smallest step.
+fn rounding_steps(values: [F64]) -> List<F64> {
+  ordered = values.sorted_by(value => value)
+  smallest = smallest_step(ordered)
+  levels = levels_of(ordered)
+  if 100 * levels.count(level => level.is_repeated) <= levels.size {
+    return List.filled(values.size, smallest)
+  }
+
+  values.map(value => {
+    at = levels.partition_point(level => level.high < value)
+    if levels[at].is_repeated { gap_to_nearest(levels, at) } else { smallest }
+  })
+}
+
+fn smallest_step(ordered: [F64]) -> F64 {
   var smallest = F64.infinity()
-  for i in 1..levels.size {
-    step = levels[i] - levels[i - 1]
+  for i in 1..ordered.size {
+    step = ordered[i] - ordered[i - 1]
     if step > 0.0 { smallest = min(smallest, step) }
   }
 
   smallest
+}
+
+// The values from `low` to `high` count as the same.
+data Level { low: F64, high: F64, is_repeated: Bool }
+
+fn levels_of(ordered: [F64]) -> List<Level> {
+  var levels = List<Level>(), start = 0
+  for end in 1..=ordered.size {
+    if end < ordered.size and ordered[end] - ordered[end - 1] <= finest_resolution { continue }
+
+    levels.push(Level { low: ordered[start], high: ordered[end - 1], is_repeated: end - start > 1 })
+    start = end
+  }
+
+  levels
+}
+
+fn gap_to_nearest(levels: [Level], at: Int) -> F64 {
+  var gap = F64.infinity()
+  if at > 0 { gap = levels[at].low - levels[at - 1].high }
+  if at + 1 < levels.size { gap = min(gap, levels[at + 1].low - levels[at].high) }
+  gap
 }
 
 test "units and offset make no difference, however extreme" {
@@ -97,9 +135,10 @@ test "units and offset make no difference, however extreme" {
 
 test "the resolution is the smallest step between levels" {
   ramp = Series(List.filled_by(400, i => F64(i % 200)))
-  expect ramp.resolution.is_near(ramp.values[1] - ramp.values[0], 1e-12)
-  expect Series([0.0, 1.0]).resolution == 0.05
-  expect Series([0.0, 1e-12, 1.0]).resolution == 1e-9
+  expect ramp.resolutions.all(step => step.is_near(ramp.values[1] - ramp.values[0], 1e-12))
+  expect Series([0.0, 1.0]).resolutions == [0.05, 0.05]
+  expect Series([0.0, 1e-12, 1.0]).resolutions == [0.05, 0.05, 1e-9]
+  expect Series(List.filled_by(100, i => F64(i)) + [1e-12]).resolutions.all(step => step == 1e-9)
 }
 
 // A ramp with this slope, plus a pattern that no line fits, whose standard deviation is `size`.
@@ -114,9 +153,13 @@ test "what's left of a trend is standardized, in any unit" {
 }
 
 test "the step is measured before subtracting, and put in standard deviations of what's left" {
-  expect Series(ramp_with_pattern(1.0, 50.0), 1).resolution.is_near(1.0 / 50.0, 1e-12)
-  expect Series(ramp_with_pattern(1.0, 10.0), 1).resolution == 0.05
-  expect Series(ramp_with_pattern(1e-12, 1.0), 1).resolution == 1e-9
+  fine = Series(ramp_with_pattern(1.0, 50.0), 1)
+  expect fine.resolutions.all(step => step.is_near(1.0 / 50.0, 1e-12))
+  expect Series(ramp_with_pattern(1.0, 10.0), 1).resolutions.all(step => step == 0.05)
+
+  // Only one value of 400 repeats here, so every sample has the smallest step.
+  close = Series(ramp_with_pattern(1.0, 1000.0) + [1000.0 + 1e-10], 1)
+  expect close.resolutions.all(step => step == 1e-9)
 }
 
 // The ramp's standard deviation is 115.47.

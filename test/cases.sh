@@ -28,3 +28,5 @@ check two_flat_parts.too_few --from 101 --imitations 19
 check four_digits --parts 2 --imitations 19
 check one_changed --parts 2 --imitations 19
 check float_error --parts 2 --imitations 19
+check glitches --imitations 19
+check glitches_and_flats --skip 1 --column 2 --imitations 19

@@ -4,7 +4,7 @@ Delay       1 sample (decorrelation time, as mutual information has no clear min
 Window      neighbors are more than 4 samples apart
 Dimension   2 (first with at most 1% false neighbors)
             false neighbors from dimension 1 up: 33.6% 0.2%
-Exponent    0.33 per sample
+Exponent    0.329 per sample
             straight from 2 to 9 samples, where distances grow 10.0 times
 Prediction  error 0.0415 standard deviations, 1 sample ahead, on samples 242 to 1613
             imitations' errors are 1.02 to 1.06
