@@ -30,3 +30,5 @@ check one_changed --parts 2 --imitations 19
 check float_error --parts 2 --imitations 19
 check glitches --imitations 19
 check glitches_and_flats --skip 1 --column 2 --imitations 19
+check two_lobes --imitations 19
+check two_lobes.given_dimension --to 1000 --dimension 3 --imitations 19
