@@ -22,6 +22,30 @@ test "chaotic maps get their published exponents, within 5%" {
   expect (exponent_of(signals.henon(1000)) else 0.0).is_near(0.419, 0.021)
 }
 
+// Each exponent was worked out from the map's derivative, over 300,000 steps.
+table TwoLobedMap | gain: F64 | damping: F64 | rate: F64 {
+  holmes          | 2.77      | 0.2          | 0.595
+  slower_holmes   | 2.76      | 0.2          | 0.546
+  lightly_damped  | 2.75      | 0.1          | 0.705
+  slowest_cubic   | 2.6       | 0.0          | 0.683
+  slow_cubic      | 2.65      | 0.0          | 0.691
+  quick_cubic     | 2.8       | 0.0          | 0.807
+  quickest_cubic  | 2.9       | 0.0          | 0.879
+}
+
+type MapSamples = Int where 1500 <= it <= 2500
+
+test "a noiseless map gets its exponent, however long it stays in each lobe" (
+  map: TwoLobedMap,
+  length: MapSamples,
+  start: u8,
+) {
+  set_time_limit(120s)
+
+  samples = signals.holmes(start + length, map.gain, map.damping)[start..]
+  expect (exponent_of(samples) else 0.0).is_near(map.rate, 0.15 * map.rate)
+}
+
 type Digits = Int where 3 <= it <= 6
 type Changes = Int where 0 <= it <= 3
 

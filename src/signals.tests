@@ -44,6 +44,15 @@ pub fn logistic(length: Size) -> List<F64> {
   })
 }
 
+// Holmes's cubic map, which has two lobes. The lower the gain, the longer it stays in each.
+pub fn holmes(length: Size, gain: F64, damping: F64) -> List<F64> {
+  var x = 0.1, y = 0.1
+  after_settling(length, () => {
+    (x, y) = (y, gain * y - y * y * y - damping * x)
+    y
+  })
+}
+
 // The Lorenz system's x, every 0.02 time units. It needs three dimensions.
 pub fn lorenz(length: Size) -> List<F64> {
   var x = 1.0, y = 1.0, z = 20.0
