@@ -18,6 +18,7 @@ None.
 11. The values of samples outside the chosen range never affect the answer.
 12. With `--fit A:B`, an exponent comes from the levels from A to B, all of them and no others.
 13. `--fit` never changes the delay, the dimension, the curve or the rank.
+14. A delay that the user gives is never replaced.
 
 ## Other rules that a user would notice
 - A # alone, or a # and a space, starts a comment on any line, even one that holds a number. Blank
@@ -32,7 +33,10 @@ None.
   or has a lone quote, before the signal's column.
 - A series is refused if any point would lack neighbors outside the window. The window is never
   shrunk to fit, so a short series that drifts may be refused.
-- A dimension isn't tried if one point would span more than a quarter of the series.
+- A dimension isn't tried if one point would span more than a quarter of the series. That doesn't
+  limit the two counts that test for a map, which only need a neighbor for every point.
+- If a map's delay is replaced, JSON still has the curve of mutual information, and the default window
+  is still four decorrelation times.
 - Neighbors are followed for 100 delays or a fifth of the series, whichever is less. A curve of
   over 400 samples is thinned evenly. The report gives the time of its last level, as the plot does,
   so 3,001 samples give "within 600 samples", though a fifth is 601.

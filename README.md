@@ -47,11 +47,23 @@ autocorrelation is below 1/e.
 
 | Stage | What it does | Options |
 |-|-|-|
-| Delay | Takes the first clear minimum of mutual information. If there's none within four decorrelation times, as with a map, it takes the decorrelation time. | `--delay` |
+| Delay | Takes the first clear minimum of mutual information. If there's none within four decorrelation times, as with most maps, it takes the decorrelation time. A map may then get 1, as below. | `--delay` |
 | Window | Points that are this close in time, or closer, are never neighbors. It's four decorrelation times or four delays, whichever is longer. | `--window` |
 | Dimension | Takes the first with at most 1% false neighbors, or failing that, the first within a percentage point of the best. | `--dimension`, `--max-dimension` |
 | Exponent | Follows each point and its nearest neighbor, and fits the longest straight stretch of their mean log distance. | `--steps`, `--min-stretch`, `--fit` |
 | Rank | Predicts one delay ahead from four neighbors, in the signal and in 99 imitations. Rank 1 has the lowest error, and a rank stands out if p ≤ 0.05. | `--horizon`, `--imitations`, `--seed` |
+
+A map that stays in one lobe for a while would get a long delay, which hides its structure. So without
+`--delay`, a delay above 1 is replaced by 1 if all of these hold:
+- The autocorrelation at lag 1 is below 0.9.
+- In dimension 2, at most 1% of neighbors are false with a delay of 1.
+- In dimension 2, over 10% are false with the delay that was found.
+
+Each count uses the window that its delay would get, and ignores `--dimension` and `--max-dimension`.
+With too few samples for either, the delay stays. Otherwise everything follows from the new delay, and
+JSON's `delay.basis` is `map`.
+
+    Delay       1 sample (as in a map, since each sample follows from the two before it)
 
 A stretch is long enough and straight if it:
 - lasts at least four delays (or `--min-stretch`), and has at least five of the curve's points
@@ -91,6 +103,8 @@ These can mislead it:
   There's a warning only if the fault meets a rule below. Leave it out with `--from` or `--to`.
 - **A recording that changes.** One that ends in noise can still be called chaotic as a whole. Check
   it with `--parts`.
+- **Noisy maps.** Noise makes neighbors false, so a noisy map can keep a long delay that hides its
+  structure. It may need `--delay 1`.
 - **Clean waves.** Their mutual information is nearly flat, so if the period is a whole number of
   samples, the delay can be well short of a quarter period. Give them `--delay`.
 
@@ -210,9 +224,12 @@ Proved for every run that gives a report, and for each part that's analyzed:
   only tested.
 - **Defaults.** If you don't give them, the window is four decorrelation times or four delays,
   whichever is longer, the shortest stretch is four delays, and the horizon is one delay.
-- **Neighbors.** Every search for neighbors uses the reported window and delay, even in an imitation,
-  and never returns a point inside the window. That each stage takes its neighbors only from those
-  searches is only tested.
+- **A map's delay.** The delay that was found is replaced by 1 exactly when the rule above is met.
+  Working out the autocorrelation and the shares of false neighbors is only tested.
+- **Neighbors.** The two counts that test for a map use the window that their delay would get. Every
+  other search for neighbors uses the reported window and delay, even in an imitation. No search
+  returns a point inside its window. That each stage takes its neighbors only from those searches is
+  only tested.
 - **Rank.** There's one prediction error for each imitation that you asked for. Each imitation is made
   with the reported seed, from the samples that the signal was tested on, and takes the same test. The
   rank is 1 plus the number that the signal didn't beat, so a tie never helps it.
@@ -252,7 +269,7 @@ Only tested:
   there's none, and how long neighbors are followed.
 - That A and B are read from `--fit` as they were typed, and that the plot marks the stretch.
 - That the decorrelation time, delay, dimension and exponent are right, on the logistic, Hénon and
-  Lorenz systems, sine waves and noise, and that the exponent is on the Rössler system.
+  Lorenz systems, sine waves and noise, and that the exponent is on the Rössler system and cubic maps.
 - That the trend is the least-squares polynomial, its share of the variance, the steps after
   removing it, and when samples are nothing but a trend.
 - The parts' mean exponent and its standard deviation, that parts are refused together only if each

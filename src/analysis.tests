@@ -277,3 +277,44 @@ test "giving a modulated wave's stretch doesn't get it an exponent" {
   fit = Bounds { from: stretch.first, to: stretch.last }
   expect analyze(signal, Settings { ..settings, fit }).estimate == :withheld(:neighbors_return(200))
 }
+
+fn delay_of(samples: [F64], take settings: Settings = Settings {}) -> delay.Choice {
+  found = analyze(signals.series_of(samples), Settings { ..settings, imitations: 1 }) catch _ {
+    panic("too short")
+  }
+
+  found.delay
+}
+
+test "a map is recognized whatever dimension is asked for, and a given delay is kept" {
+  samples = signals.holmes(1000, 2.77, 0.2)
+  expect delay_of(samples, each(Settings { dimension: 3 }, Settings { max_dimension: 1 })).basis
+    == :map
+  expect delay_of(samples, Settings { delay: 38 }) == delay.Choice { samples: 38, basis: :given }
+}
+
+// The flow is too smooth, the wave does as well with its own delay, and the rest are too noisy.
+test "a flow, a quick wave, noise and a noisy map keep the delay that was found" {
+  kicks = signals.noise(1000, 0.0, 1)
+  clean = signals.holmes(1000, 2.77, 0.2)
+  found = delay_of(
+    each(
+      signals.lorenz(1000),
+      signals.sine(1000, 11.3),
+      signals.noise(1000, 0.8, 1),
+      List.filled_by(1000, time => clean[time] + 0.2 * kicks[time]),
+    )
+  )
+
+  expect found.samples > 1 and found.basis != :map
+}
+
+test "the delay stays if the window leaves too few samples to count its false neighbors" {
+  signal = signals.series_of(signals.holmes(1000, 2.77, 0.2))
+  decorrelation = delay.decorrelation_time(signal.values)
+  found = delay.choose(signal.values, decorrelation)
+  widest = CountOrZero(499 - found.samples)
+  expect choose_delay(signal, decorrelation, widest)
+    == delay.Choice { ..found, samples: 1, basis: :map }
+  expect choose_delay(signal, decorrelation, widest + 1) == found
+}

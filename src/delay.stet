@@ -1,7 +1,8 @@
 // Chooses the delay between a point's coordinates, by mutual information (Fraser and Swinney).
+import math
 import ./fourier { Complex }
 
-pub type Basis = first_minimum | decorrelation | given
+pub type Basis = first_minimum | decorrelation | map | given
 pub data Information { delay: Int, nats: F64 }
 pub data Choice { samples: Int, basis: Basis, curve: List<Information> = [] }
 
@@ -21,7 +22,12 @@ pub fn decorrelation_time(values: [F64]) -> Int {
   1 + (covariances[1..].find_where(c => c < threshold) else panic("the mean wasn't 0"))
 }
 
-// Takes the first clear minimum within four decorrelation times. Maps and most kinds of noise have
+// The values' mean has to be 0.
+pub fn autocorrelation_at_1(values: [F64]) -> F64 {
+  math.dot(values[1..], values[..values.size - 1]) / math.dot(values, values)
+}
+
+// Takes the first clear minimum within four decorrelation times. Most maps and kinds of noise have
 // none, since their information only falls, and they get the decorrelation time itself.
 pub fn choose(values: [F64], decorrelation: Int) -> Choice {
   bins = (values.size / 5).isqrt().clamp(4, 48)

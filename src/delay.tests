@@ -35,3 +35,8 @@ test first_clear_minimum {
   [3.0, 2.0, 1.0, 1.05], 0.1                => none
   [], 0.1                                   => none
 }
+
+test "the autocorrelation at lag 1 is a share of every sample's square" {
+  expect autocorrelation_at_1([1.0, 1.0, -1.0, -1.0]) == 0.25
+  expect autocorrelation_at_1(signals.noise(4000, 0.9, 1)).is_near(0.9, 0.02)
+}

@@ -45,7 +45,10 @@ fn first_near_best(curve: [Trial]) -> Int {
   (curve.first_where(trial => trial.false_share <= limit) else best).dimension
 }
 
-fn false_share(signal: Series, embedding: Embedding) -> F64 {
+pub fn false_share(signal: Series, embedding: Embedding) -> F64 {
+  claim succeeds
+    == (signal.values.size - embedding.dimension * embedding.delay > 2 * embedding.window + 1)
+
   index = Index(signal.values, embedding, embedding.delay, 1)
   next = embedding.span() + embedding.delay
   resolutions = embedding.largest_coordinates(signal.resolutions)

@@ -106,6 +106,7 @@ fn samples(count: Int) -> Text { count.with_noun("sample", "samples") }
 table delay_reason(basis: delay.Basis) -> Str {
   :first_minimum => "first minimum of mutual information"
   :decorrelation => "decorrelation time, as mutual information has no clear minimum"
+  :map           => "as in a map, since each sample follows from the two before it"
   :given         => "given"
 }
 
