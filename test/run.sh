@@ -41,6 +41,18 @@ rate=$(awk '$1 == "Exponent" { print ($2 == "none," ? "no exponent" : "exponent 
 grep '^Part 100    samples 199001 to 201000: ' out > last
 expect_text last ", $rate, "
 
+# This wave's pattern repeats every 100 samples, and a fifth of it has a level just that often.
+awk 'BEGIN {
+  turn = 8 * atan2(1, 1)
+  seed = 1
+  for (i = 0; i < 200000; i++) {
+    seed = seed * 16807 % 2147483647
+    printf "%.3f\n", sin(turn*i/5.1 + 0.3*sin(turn*i/100)) + 0.04 * (seed / 2147483647 - 0.5)
+  }
+}' > wave.txt
+"$PROGRAM" wave.txt --imitations 1 > out
+expect_text out 'Exponent    none, as neighbors separate but come back together within 40000 samples'
+
 # Noise that's long and correlated is the neighbor search's hardest case.
 awk 'BEGIN {
   seed = 1
