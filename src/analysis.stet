@@ -105,19 +105,23 @@ pub fn analyze(signal: Series, settings: Settings) -> Analysis uses nothing {
       }
   }
 
-  // There's no exponent if neighbors come back together within a fifth of the series. If that's too
-  // far to follow them, the reported curve decides.
+  // There's no exponent if any two levels within a fifth of the series show neighbors coming back
+  // together, whichever curves they're on. If that's too far to follow them, the reported curve
+  // decides.
   claim if succeeds and result.estimate is :fitted(stretch) {
     start = stretch.first * result.divergence.stride
+    end = (signal.values.size + 4) / 5
     if has_room_for_a_fifth(signal.values.size, result) {
       any divergence.follow(followed, used, used_steps) returned far {
         identical(followed, signal)
           and is_reported(used, result)
-          and used_steps == (signal.values.size + 4) / 5
-          and not exponent.comes_back_together(far, start)
+          and used_steps == end
+          and (far.levels.size - 1) * far.stride <= end
+          and not exponent.come_back_together([far, result.divergence], start, end)
       }
     } else {
-      not exponent.comes_back_together(result.divergence, start)
+      (result.divergence.levels.size - 1) * result.divergence.stride <= end
+        and not exponent.come_back_together([result.divergence], start, end)
     }
   }
 

@@ -206,7 +206,8 @@ test "a stretch gives an exponent just if neighbors don't come back together" (
     found = analyze(signal, settings)
     unchecked = exponent.estimate(found.divergence, found.criteria)
     far = analyze(signal, Settings { ..settings, steps: (length + 4) / 5 }).divergence
-    if unchecked is :fitted(stretch) and largest_fall(far.levels, stretch.first) > 1.5 {
+    near = found.divergence.levels.first_items(far.levels.size)
+    if unchecked is :fitted(stretch) and largest_fall([far.levels[..], near], stretch.first) > 1.5 {
       expect found.estimate is :withheld(_)
     } else {
       expect found.estimate == unchecked
@@ -214,10 +215,17 @@ test "a stretch gives an exponent just if neighbors don't come back together" (
   }
 }
 
-fn largest_fall(levels: [F64], first: Int) -> F64 {
+// Each curve has a level at every sample.
+fn largest_fall(curves: [[F64]], first: Int) -> F64 {
   var largest = 0.0
-  for later in first..levels.size {
-    for earlier in first..later { largest = max(largest, levels[earlier] - levels[later]) }
+  for higher in curves {
+    for lower in curves {
+      for earlier in first..higher.size {
+        for later in earlier + 1..lower.size {
+          largest = max(largest, higher[earlier] - lower[later])
+        }
+      }
+    }
   }
 
   largest

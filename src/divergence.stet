@@ -25,6 +25,7 @@ pub fn follow(signal: Series, embedding: Embedding, steps: Int) -> Curve {
 
   claim before Index.new(_, used, _, _) { used == embedding }
   claim succeeds == (signal.values.size - embedding.span() - steps > 2 * embedding.window + 1)
+  claim if succeeds { (result.levels.size - 1) * result.stride <= steps }
 
   index = Index(signal.values, embedding, steps, 1)
   count = index.point_count()

@@ -99,6 +99,22 @@ pub spec fn comes_back_together(curve: Curve, start: Int) -> Bool {
   }
 }
 
+// This is README.md's rule too, on the curves' levels from `start` to `end`, which are in samples.
+pub spec fn come_back_together(curves: [Curve], start: Int, end: Int) -> Bool {
+  any higher in curves {
+    any lower in curves { has_fall(higher, lower, start, end) }
+  }
+}
+
+spec fn has_fall(higher: Curve, lower: Curve, start: Int, end: Int) -> Bool {
+  any later in 0..lower.levels.size {
+    any earlier in 0..higher.levels.size {
+      start <= earlier * higher.stride < later * lower.stride <= end
+        and higher.levels[earlier] - lower.levels[later] > 1.5
+    }
+  }
+}
+
 // The stretch has all of the curve's levels that lie within the bounds, and no others.
 pub spec fn has_just_the_levels_within(stretch: Stretch, bounds: Bounds, curve: Curve) -> Bool {
   every i in 0..curve.levels.size {
