@@ -39,7 +39,8 @@ None.
   is still four decorrelation times.
 - Neighbors are followed for 100 delays or a fifth of the series, whichever is less. A curve of
   over 400 samples is thinned evenly. The report gives the time of its last level, as the plot does,
-  so 3,001 samples give "within 600 samples", though a fifth is 601.
+  so 3,001 samples give "within 600 samples", though a fifth is 601. That's the curve for a fifth,
+  whichever curve shows neighbors coming back together.
 - If the search finds no stretch and the curve was too short or too thinned to show one, that's the
   reason that's given. Thinning counts if it leaves the shortest stretch with fewer than five points.
 - On a thinned curve, a given stretch is judged by its first and last levels, and not by A and B. If
@@ -49,7 +50,8 @@ None.
 - If a given stretch breaks several conditions, just one is named. Those on its place and length come
   before those on its shape. The plot marks a stretch only if it gives an exponent.
 - When neighbors are checked for coming back together, both the higher level and the lower one have
-  to be at or after the stretch's start. A fifth is used even if `--steps` is longer.
+  to be at or after the stretch's start. A fifth is used even if `--steps` is longer. Of two levels at
+  the same time, neither is earlier.
 - For own steps, samples have the same value if a chain of gaps of at most a billionth links them. With
   `--detrend`, that's a billionth of the standard deviation before subtracting. The smallest step is
   between any two samples that differ at all.

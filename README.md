@@ -73,8 +73,9 @@ A stretch is long enough and straight if it:
 - stays within 0.1 of its fitted line, and within 5% of its rise.
 
 When a stretch qualifies, the neighbors are followed again, as `--steps` of a fifth of the samples,
-rounded up, would follow them. If the series is too short for that, the reported curve is used. If,
-from the stretch's start on, a level of that curve is more than 1.5 below an earlier one, the
+rounded up, would follow them. That curve's levels are taken together with the reported curve's, up to
+the same fifth. If the series is too short to follow them again, the reported curve is used alone. If,
+from the stretch's start on, a level of either is more than 1.5 below an earlier level of either, the
 neighbors have *come back together*, as they do in a modulated wave. There's then no exponent, and
 JSON's reason is `neighbors_return`.
 
@@ -95,6 +96,7 @@ grid. If too few values repeat, or the rounding is very coarse, the dimension ca
 These can mislead it:
 - **Modulated or growing waves.** A wave whose frequency or size changes can still get an exponent,
   and be called consistent with chaos, if its pattern doesn't repeat within a fifth of the recording.
+  So can a shallow beat, whose curve falls by 1.5 or less.
   Plot the signal, and see if the exponent survives `--dimension 10`.
 - **A good rank without chaos.** Drift or a regular oscillation can earn one. So can linear noise,
   more often than p says, if it's strongly skewed or rings for much of the recording.

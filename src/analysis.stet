@@ -211,7 +211,7 @@ pub fn analyze(signal: Series, settings: Settings) -> Analysis uses nothing {
 
   if estimate is :fitted(stretch) {
     far = divergence.follow(signal, embedding, fifth) catch TooShort(_) { curve }
-    if exponent.falls_back(far, stretch.first * curve.stride) {
+    if exponent.falls_back([far, curve], stretch.first * curve.stride, fifth) {
       estimate = :withheld(:neighbors_return(far.duration()))
     }
   }

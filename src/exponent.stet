@@ -90,15 +90,6 @@ pub spec fn is_long_and_straight(stretch: Stretch, curve: Curve, criteria: Crite
     }
 }
 
-// This is README.md's rule too. `start` is in samples.
-pub spec fn comes_back_together(curve: Curve, start: Int) -> Bool {
-  any later in 0..curve.levels.size {
-    any earlier in 0..later {
-      earlier * curve.stride >= start and curve.levels[earlier] - curve.levels[later] > 1.5
-    }
-  }
-}
-
 // This is README.md's rule too, on the curves' levels from `start` to `end`, which are in samples.
 pub spec fn come_back_together(curves: [Curve], start: Int, end: Int) -> Bool {
   any higher in curves {
@@ -175,16 +166,21 @@ pub fn estimate_given(bounds: Bounds, curve: Curve, criteria: Criteria) -> Estim
   :fitted(stretch)
 }
 
-// A wave brings its neighbors back together when its pattern repeats, and chaos doesn't. `start` is
-// in samples, since this curve may be thinned differently from the one that had the stretch.
-pub fn falls_back(curve: Curve, start: Int) -> Bool {
-  claim result == comes_back_together(curve, start)
+// A wave brings its neighbors back together when its pattern repeats, and chaos doesn't. A thinned
+// curve can step over every fall, so the levels of all the curves are compared with each other.
+pub fn falls_back(curves: [Curve], start: Int, end: Int) -> Bool {
+  claim result == come_back_together(curves, start, end)
 
-  for later, level in curve.levels {
-    for earlier in 0..later {
-      if earlier * curve.stride >= start and curve.levels[earlier] - level > max_fall {
-        return true
-      }
+  curves.any(higher => curves.any(lower => falls(higher, lower, start, end)))
+}
+
+fn falls(higher: Curve, lower: Curve, start: Int, end: Int) -> Bool {
+  claim result == has_fall(higher, lower, start, end)
+
+  for later, level in lower.levels {
+    for earlier, earlier_level in higher.levels {
+      is_in_order = start <= earlier * higher.stride < later * lower.stride <= end
+      if is_in_order and earlier_level - level > max_fall { return true }
     }
   }
 

@@ -51,7 +51,7 @@ awk 'BEGIN {
   }
 }' > wave.txt
 "$PROGRAM" wave.txt --imitations 1 > out
-expect_text out 'Exponent    none, as neighbors separate but come back together within 40000 samples'
+expect_text out 'Exponent    none, as neighbors separate but come back together within 40,000 samples'
 
 # Noise that's long and correlated is the neighbor search's hardest case.
 awk 'BEGIN {
