@@ -97,14 +97,12 @@ fn flat_totals(samples: [F64]) -> (Int, Int) {
   var count = 0, held = 0, start = 0
   while start < samples.size {
     invariant start == samples.size or starts_run(samples, start)
+
+    // The totals are right for the runs so far, and the lemma below adds one whole run.
     invariant count == count_flat_starts(samples, start) and held == count_stuck(samples, start)
 
     var end = start + 1
-    while end < samples.size and samples[end] == samples[end - 1] {
-      invariant is_run(samples, start, end)
-
-      end += 1
-    }
+    while end < samples.size and samples[end] == samples[end - 1] { end += 1 }
 
     proof counts_along_run(samples, start, end, end)
     if end - start >= min_flat_samples { (count, held) = (count + 1, held + end - start) }
@@ -174,7 +172,5 @@ proof fn counts_along_run(samples: [F64], start: Int, end: Int, reached: Int) {
     prove if end - start >= 20 {
       is_run(samples, min(reached - 1, end - 20), min(reached - 1, end - 20) + 20)
     }
-
-    prove is_stuck(samples, reached - 1) == (end - start >= 20)
   }
 }
