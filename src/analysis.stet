@@ -266,15 +266,15 @@ fn choose_delay(signal: Series, decorrelation: Int, window: CountOrZero?) -> del
   }
 
   found = delay.choose(signal.values, decorrelation)
-  is_map = (found.samples > 1
-      and delay.autocorrelation_at_1(signal.values) < max_map_autocorrelation
-      and false_share_in_2(signal, 1, decorrelation, window) <= max_false_in_map
-      and false_share_in_2(signal, found.samples, decorrelation, window)
-        > min_false_if_scrambled) catch TooShort(_) {
-    false
-  }
-
+  is_map = acts_as_map(signal, found.samples, decorrelation, window) catch TooShort(_) { false }
   if is_map { delay.Choice { ..found, samples: 1, basis: :map } } else { found }
+}
+
+fn acts_as_map(signal: Series, found: Int, decorrelation: Int, window: CountOrZero?) -> Bool {
+  found > 1
+    and delay.autocorrelation_at_1(signal.values) < max_map_autocorrelation
+    and false_share_in_2(signal, 1, decorrelation, window) <= max_false_in_map
+    and false_share_in_2(signal, found, decorrelation, window) > min_false_if_scrambled
 }
 
 fn false_share_in_2(signal: Series, samples: Int, decorrelation: Int, given: CountOrZero?) -> F64 {
