@@ -54,6 +54,11 @@ pub fn Analysis.verdict(self) -> Verdict {
   verdict.decide(@estimate, @ranking)
 }
 
+pub fn Analysis.exponent_per_sample(self) -> F64? {
+  :fitted(stretch) = @estimate else return none
+  stretch.exponent_per_sample(@divergence)
+}
+
 // What the user chose is what's reported, and the defaults come from the reported delay.
 pub spec fn follows_settings(found: Analysis, settings: Settings) -> Bool {
   found.delay.samples == (settings.delay else found.delay.samples)

@@ -8,18 +8,16 @@ import ./signals
 import ./trend { Degree }
 import ./warnings
 
-fn exponent_of(samples: [F64]) -> F64? {
-  found = analyze(signals.series_of(samples), Settings { imitations: 1 }) catch _ {
-    panic("too short")
+// One imitation is enough for a test that doesn't look at the rank.
+pub fn analysis_of(samples: [F64], take settings: Settings = Settings {}) -> Analysis {
+  analyze(signals.series_of(samples), Settings { ..settings, imitations: 1 }) catch _ {
+    panic("the samples were refused")
   }
-
-  :fitted(stretch) = found.estimate else return none
-  stretch.exponent_per_sample(found.divergence)
 }
 
 test "chaotic maps get their published exponents, within 5%" {
-  expect (exponent_of(signals.logistic(1000)) else 0.0).is_near(0.693, 0.035)
-  expect (exponent_of(signals.henon(1000)) else 0.0).is_near(0.419, 0.021)
+  expect (analysis_of(signals.logistic(1000)).exponent_per_sample() else 0.0).is_near(0.693, 0.035)
+  expect (analysis_of(signals.henon(1000)).exponent_per_sample() else 0.0).is_near(0.419, 0.021)
 }
 
 // Each exponent was worked out from the map's derivative, over 300,000 steps.
@@ -43,7 +41,7 @@ test "a noiseless map gets its exponent, however long it stays in each lobe" (
   set_time_limit(120s)
 
   samples = signals.holmes(start + length, map.gain, map.damping)[start..]
-  expect (exponent_of(samples) else 0.0).is_near(map.rate, 0.15 * map.rate)
+  expect (analysis_of(samples).exponent_per_sample() else 0.0).is_near(map.rate, 0.15 * map.rate)
 }
 
 type Digits = Int where 3 <= it <= 6
@@ -75,62 +73,61 @@ test "a chaotic map keeps a low dimension and its exponent, however it's written
   })
 
   for _ in 0..changes { samples[rng.below(2000)] += F64(10).powi(-digits - 2) }
-  found = analyze(signals.series_of(samples), Settings { steps: 20, imitations: 1 })
+  found = analysis_of(samples, Settings { steps: 20 })
 
   // The logistic map needs just one, but rounding that README.md's rule doesn't cover can add one.
   expect found.dimension.coordinates == 2 or (not is_henon and found.dimension.coordinates == 1)
-  :fitted(stretch) = found.estimate else panic("there's no exponent")
-  expect stretch.exponent_per_sample(found.divergence).is_near(rate, 0.2 * rate)
+  expect (found.exponent_per_sample() else 0.0).is_near(rate, 0.2 * rate)
 }
 
 test "the Lorenz system gets its published exponent, within 20%" {
-  expect ((exponent_of(signals.lorenz(4000)) else 0.0) / 0.02).is_near(0.906, 0.18)
+  rate = analysis_of(signals.lorenz(4000)).exponent_per_sample() else 0.0
+  expect (rate / 0.02).is_near(0.906, 0.18)
 }
 
 test "the Rössler system isn't taken for a modulated wave, and gets its exponent within 25%" {
-  expect ((exponent_of(signals.rossler(2000)) else 0.0) / 0.3).is_near(0.071, 0.018)
+  rate = analysis_of(signals.rossler(2000)).exponent_per_sample() else 0.0
+  expect (rate / 0.3).is_near(0.071, 0.018)
 }
 
 test "linear noise gets no exponent" {
-  expect exponent_of(signals.noise(600, each(0.0, 0.5, 0.9, -0.9), each(1..=2))) is none
+  noise = signals.noise(600, each(0.0, 0.5, 0.9, -0.9), each(1..=2))
+  expect analysis_of(noise).exponent_per_sample() is none
 }
 
 test "a periodic signal gets no exponent" {
-  expect exponent_of(signals.sine(600, each(7.0, 23.71))) is none
+  expect analysis_of(signals.sine(600, each(7.0, 23.71))).exponent_per_sample() is none
 }
 
-// This wave's decorrelation time is 8 samples.
-fn analysis_of_wave(take settings: Settings) -> Analysis {
-  signal = signals.series_of(signals.sine(601, 40.0))
-  analyze(signal, Settings { ..settings, imitations: 1 }) catch _ { panic("too short") }
-}
+// Its decorrelation time is 8 samples.
+fn slow_wave() -> List<F64> { signals.sine(601, 40.0) }
 
 test "the default window is four decorrelation times or four delays, whichever is longer" {
-  expect analysis_of_wave(Settings { delay: 3 }).window == 32
-  expect analysis_of_wave(Settings { delay: 12 }).window == 48
+  expect analysis_of(slow_wave(), Settings { delay: 3 }).window == 32
+  expect analysis_of(slow_wave(), Settings { delay: 12 }).window == 48
 
-  chosen = analysis_of_wave(Settings {})
+  chosen = analysis_of(slow_wave())
   expect chosen.window == 4 * max(8, chosen.delay.samples)
 }
 
 test "a window that's given is kept, however small" {
-  expect analysis_of_wave(Settings { delay: 12, window: 0 }).window == 0
+  expect analysis_of(slow_wave(), Settings { delay: 12, window: 0 }).window == 0
 }
 
 test "a stretch starts after a point's last coordinate, and by default lasts four delays" {
-  expect analysis_of_wave(Settings { delay: 7, dimension: 3 }).criteria
+  expect analysis_of(slow_wave(), Settings { delay: 7, dimension: 3 }).criteria
     == Criteria { earliest: 15, min_length: 28 }
-  expect analysis_of_wave(Settings { delay: 7, dimension: 1, min_stretch: 2 }).criteria
+  expect analysis_of(slow_wave(), Settings { delay: 7, dimension: 1, min_stretch: 2 }).criteria
     == Criteria { earliest: 1, min_length: 2 }
 }
 
 test "the default horizon is the delay" {
-  expect analysis_of_wave(Settings { delay: 7 }).horizon == 7
+  expect analysis_of(slow_wave(), Settings { delay: 7 }).horizon == 7
 }
 
 test "neighbors are followed for 100 delays or a fifth of the series, whichever is less" {
-  expect analysis_of_wave(Settings { delay: 1 }).divergence.levels.size == 1 + 100
-  expect analysis_of_wave(Settings { delay: 2 }).divergence.levels.size == 1 + 121
+  expect analysis_of(slow_wave(), Settings { delay: 1 }).divergence.levels.size == 1 + 100
+  expect analysis_of(slow_wave(), Settings { delay: 2 }).divergence.levels.size == 1 + 121
 }
 
 // Each stage looks a different way ahead, so the number of samples that's needed shows which one
@@ -168,24 +165,21 @@ test "a clean map isn't blamed for having no exponent if --steps left no room fo
   expect report.text(Findings { analysis: analyze(signal, settings) }, none).contains("--steps")
 }
 
-// This wave's pattern repeats every 70 samples.
-fn estimate_for_modulated(length: Size, steps: Count, window: CountOrZero) -> Estimate {
-  signal = signals.series_of(signals.modulated(length, 1.3, 1.0, 0.09))
-  found = analyze(signal, Settings { dimension: 3, steps, window, imitations: 1 }) catch _ {
-    panic("too short")
-  }
-
-  found.estimate
-}
+// Its pattern repeats every 70 samples.
+fn repeating_wave(length: Size) -> List<F64> { signals.modulated(length, 1.3, 1.0, 0.09) }
 
 test "neighbors are checked for a fifth of the series, rounded up, whatever --steps is" {
-  expect estimate_for_modulated(1001, each(20, 300), 4) == :withheld(:neighbors_return(201))
+  settings = Settings { dimension: 3, steps: each(20, 300), window: 4 }
+  expect analysis_of(repeating_wave(1001), settings).estimate == :withheld(:neighbors_return(201))
 }
 
 test "the reported curve is checked if the window leaves no room to follow neighbors for a fifth" {
-  expect estimate_for_modulated(1000, 100, 398) == :withheld(:neighbors_return(200))
-  expect estimate_for_modulated(1000, 100, 399) == :withheld(:neighbors_return(100))
-  expect estimate_for_modulated(1000, 20, 399) is :fitted(_)
+  wave = repeating_wave(1000)
+  wide = Settings { dimension: 3, steps: 100, window: 399 }
+  expect analysis_of(wave, Settings { ..wide, window: 398 }).estimate
+    == :withheld(:neighbors_return(200))
+  expect analysis_of(wave, wide).estimate == :withheld(:neighbors_return(100))
+  expect analysis_of(wave, Settings { ..wide, steps: 20 }).estimate is :fitted(_)
 }
 
 type Samples = Int where 300 <= it <= 900
@@ -278,7 +272,7 @@ test "the largest settings are refused, and don't overflow" {
 }
 
 test "giving a modulated wave's stretch doesn't get it an exponent" {
-  signal = signals.series_of(signals.modulated(1000, 1.3, 1.0, 0.09))
+  signal = signals.series_of(repeating_wave(1000))
   settings = Settings { dimension: 3, steps: 20, window: 4, imitations: 1 }
   found = analyze(signal, settings)
   :fitted(stretch) = exponent.estimate(found.divergence, found.criteria) else panic("no stretch")
@@ -286,34 +280,26 @@ test "giving a modulated wave's stretch doesn't get it an exponent" {
   expect analyze(signal, Settings { ..settings, fit }).estimate == :withheld(:neighbors_return(200))
 }
 
-fn delay_of(samples: [F64], take settings: Settings = Settings {}) -> delay.Choice {
-  found = analyze(signals.series_of(samples), Settings { ..settings, imitations: 1 }) catch _ {
-    panic("too short")
-  }
-
-  found.delay
-}
-
 test "a map is recognized whatever dimension is asked for, and a given delay is kept" {
   samples = signals.holmes(1000, 2.77, 0.2)
-  expect delay_of(samples, each(Settings { dimension: 3 }, Settings { max_dimension: 1 })).basis
-    == :map
-  expect delay_of(samples, Settings { delay: 38 }) == delay.Choice { samples: 38, basis: :given }
+  settings = each(Settings { dimension: 3 }, Settings { max_dimension: 1 })
+  expect analysis_of(samples, settings).delay.basis == :map
+  expect analysis_of(samples, Settings { delay: 38 }).delay
+    == delay.Choice { samples: 38, basis: :given }
 }
 
 // The flow is too smooth, the wave does as well with its own delay, and the rest are too noisy.
 test "a flow, a quick wave, noise and a noisy map keep the delay that was found" {
   kicks = signals.noise(1000, 0.0, 1)
   clean = signals.holmes(1000, 2.77, 0.2)
-  found = delay_of(
-    each(
-      signals.lorenz(1000),
-      signals.sine(1000, 11.3),
-      signals.noise(1000, 0.8, 1),
-      List.filled_by(1000, time => clean[time] + 0.2 * kicks[time]),
-    )
+  samples = each(
+    signals.lorenz(1000),
+    signals.sine(1000, 11.3),
+    signals.noise(1000, 0.8, 1),
+    List.filled_by(1000, time => clean[time] + 0.2 * kicks[time]),
   )
 
+  found = analysis_of(samples).delay
   expect found.samples > 1 and found.basis != :map
 }
 

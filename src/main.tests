@@ -2,22 +2,8 @@
 import json
 import random
 import server/scenarios { CommandResult, run_command }
+import ./command { henon_report, refusal, undemanding, warnings_in, with_tool }
 import ./signals
-
-fn with_tool(scene: fn()) { scenarios.run(main, autostart: false, files: [], scene) }
-
-fn refusal(exit_code: u8, message: Str) -> CommandResult {
-  CommandResult { exit_code, stderr: "chaos-or-noise: {message}\n" }
-}
-
-fn henon_report(arguments: Str, imitations: Int = 1) -> Text {
-  result = run_command(
-    "{arguments} --imitations {imitations}".trim(),
-    input: signals.as_input(signals.henon(500)),
-  )
-  expect (result.exit_code, result.stderr) == (0, "")
-  result.stdout
-}
 
 test "the report says how the delay and the dimension were chosen" with scenarios {
   with_tool(() => {
@@ -123,15 +109,6 @@ test "JSON has a reason in place of an exponent that's withheld" with scenarios 
   })
 }
 
-// Returns what's printed between the verdict's two lines and the blank line above the plot.
-fn warnings_in(result: CommandResult) -> List<Text> {
-  expect (result.exit_code, result.stderr) == (0, "")
-  lines = result.stdout.lines()
-  verdict = lines.find_where(line => line.starts_with("Verdict ")) else panic("there's no verdict")
-  blank = lines.find_where(line => line.is_empty()) else panic("there's no plot")
-  lines[verdict + 2..blank].map(line => "{line}")
-}
-
 test "a glitch is analyzed, with a warning" with scenarios {
   with_tool(() => {
     var values = signals.henon(1000)
@@ -143,16 +120,9 @@ test "a glitch is analyzed, with a warning" with scenarios {
   })
 }
 
-// Holds the samples from `first` to `last`, counting from 1, at the first one's value.
-fn stuck(take values: List<F64>, first: Int, last: Int) -> List<F64> {
-  held = values[first - 1]
-  values[first..last].fill(held)
-  values
-}
-
 test "a stuck sensor is analyzed, with a warning" with scenarios {
   with_tool(() => {
-    input = signals.as_input(stuck(signals.henon(1000), 301, 350))
+    input = signals.as_input(signals.stuck(signals.henon(1000), 301, 350))
     result = run_command("--imitations 19", input: input)
     expect warnings_in(result)
       == ["Warning     samples 301 to 350 are all the same (this can distort the exponent)"]
@@ -162,7 +132,8 @@ test "a stuck sensor is analyzed, with a warning" with scenarios {
 
 test "warnings number samples and not lines, and wild samples come first" with scenarios {
   with_tool(() => {
-    var counts = stuck(signals.henon(1000), 101, 160).map(value => (10000.0 * value).round())
+    var counts =
+      signals.stuck(signals.henon(1000), 101, 160).map(value => (10000.0 * value).round())
     (counts[600], counts[700]) = (200000.0, -200000.0)
     var input = "time,counts\n# a comment\n"
     for time, count in counts { input.add("{time},{count}\n") }
@@ -175,19 +146,17 @@ test "warnings number samples and not lines, and wild samples come first" with s
 
 test "faults that fall just short of a rule get no warning" with scenarios {
   with_tool(() => {
-    var counts = stuck(signals.henon(1000), 301, 349).map(value => (10000.0 * value).round())
+    var counts =
+      signals.stuck(signals.henon(1000), 301, 349).map(value => (10000.0 * value).round())
 
     // The glitches are put beyond the rest first, so that moving them won't change the range.
     (counts[600], counts[700]) = (20000.0, -20000.0)
     (low, high) = (counts.sorted_by(count => count)[50], counts.sorted_by(count => count)[949])
     (counts[600], counts[700]) = (high + 5.0 * (high - low), low - 5.0 * (high - low))
-    values = each(counts, stuck(signals.henon(200), 51, 69))
+    values = each(counts, signals.stuck(signals.henon(200), 51, 69))
     expect warnings_in(run_command("--imitations 19", input: signals.as_input(values))) == []
   })
 }
-
-// With these, a dozen samples are enough for a report.
-const undemanding = "--delay 1 --dimension 1 --window 0 --imitations 1"
 
 type Length = Int where 20 <= it <= 130
 
@@ -236,7 +205,7 @@ test "flat parts are reported just if together they hold a twentieth of the samp
   for _ in 0..rng.below(4) {
     size = 18 + rng.below(8)
     first = [1, length - size + 1, 1 + rng.below(length - size)][rng.below(3)]
-    values = stuck(values, first, first + size - 1)
+    values = signals.stuck(values, first, first + size - 1)
   }
 
   var start = 0, longest = 0, count = 0, held = 0
@@ -302,7 +271,7 @@ test "a missing file or a wrong option exits with 2" with scenarios {
 
 test "every position that's reported for a range is the recording's" with scenarios {
   with_tool(() => {
-    var values = stuck(signals.henon(700), 301, 330)
+    var values = signals.stuck(signals.henon(700), 301, 330)
     (values[49], values[399], values[649]) = (-9999.0, -9999.0, -9999.0)
     (whole, cut) = (signals.as_input(values), signals.as_input(values[100..600]))
     alone = json.parse(run_command("--imitations 1 --json", input: cut).stdout)
@@ -378,13 +347,9 @@ test "samples outside the range make no difference, however extreme" (
   })
 }
 
-fn drifting(values: [F64], slope: F64) -> List<F64> {
-  List.filled_by(values.size, time => values[time] + slope * F64(time))
-}
-
 test "removing slight drift gives the Hénon map its exponent back" with scenarios {
   with_tool(() => {
-    input = signals.as_input(drifting(signals.henon(1000), 0.0015))
+    input = signals.as_input(signals.drifting(signals.henon(1000), 0.0015))
     expect run_command("--imitations 19", input: input).stdout.contains("Exponent    none")
 
     output = run_command("--detrend 1 --imitations 19", input: input).stdout
@@ -405,7 +370,7 @@ test "removing slight drift gives the Hénon map its exponent back" with scenari
 // Once the drift is gone, the glitch would be wild and the flat part would slope.
 test "warnings judge the samples before the trend is removed" with scenarios {
   with_tool(() => {
-    var values = stuck(drifting(signals.henon(400), 0.1), 101, 120)
+    var values = signals.stuck(signals.drifting(signals.henon(400), 0.1), 101, 120)
     values[299] += 100.0
     result = run_command("{undemanding} --detrend 1", input: signals.as_input(values))
     expect warnings_in(result)
@@ -427,7 +392,7 @@ test "a bare trend exits with 1, and a wrong degree with 2" with scenarios {
 
 test "a refused part shows its message, and the others go on" with scenarios {
   with_tool(() => {
-    input = signals.as_input(stuck(signals.henon(1000), 1, 530))
+    input = signals.as_input(signals.stuck(signals.henon(1000), 1, 530))
     result = run_command("--parts 2 --imitations 19", input: input)
     expect (result.exit_code, result.stderr) == (0, "")
     expect result.stdout.starts_with("""
@@ -482,7 +447,7 @@ test "each part's JSON is what it gets when it's run alone" (
 ) with scenarios {
   var rng = random.new(seed), values = signals.henon(before + length + 5)
   held = 1 + rng.below(values.size)
-  values = stuck(values, held, min(held + rng.below(60), values.size))
+  values = signals.stuck(values, held, min(held + rng.below(60), values.size))
   values[rng.below(values.size)] = -9999.0
   input = signals.as_input(values)
   others = "{undemanding} --seed {seed} --interval 0.5 --json"

@@ -122,7 +122,6 @@ pub fn Comparison.mean_exponent(self) -> MeanExponent? {
 
 fn Part.chaotic_exponent(self) -> F64? {
   :analyzed(found) = @answer else return none
-  :fitted(stretch) = found.analysis.estimate else return none
   if found.analysis.verdict() != :consistent_with_chaos { return none }
-  stretch.exponent_per_sample(found.analysis.divergence)
+  found.analysis.exponent_per_sample()
 }

@@ -57,11 +57,8 @@ fn part_entries(label: Str, part: Part) -> Text {
 }
 
 fn summary(found: Analysis) -> Text {
-  rate = match found.estimate {
-    :fitted(stretch) => "exponent {three_digits(stretch.exponent_per_sample(found.divergence))}"
-    :withheld(_) => "no exponent"
-  }
-
+  rate = found.exponent_per_sample().map(per_sample => "exponent {three_digits(per_sample)}")
+    else "no exponent"
   "delay {found.delay.samples}, dimension {found.dimension.coordinates}, {rate}, "
     + "rank {found.ranking.rank} of {found.ranking.places()}"
 }

@@ -80,6 +80,18 @@ pub fn rossler(length: Size) -> List<F64> {
   })
 }
 
+// Holds the samples from `first` to `last`, counting from 1, at the first one's value.
+pub fn stuck(take values: List<F64>, first: Int, last: Int) -> List<F64> {
+  held = values[first - 1]
+  values[first..last].fill(held)
+  values
+}
+
+// Adds a steady drift of `slope` per sample.
+pub fn drifting(values: [F64], slope: F64) -> List<F64> {
+  List.filled_by(values.size, time => values[time] + slope * F64(time))
+}
+
 fn after_settling(length: Size, next: fn() -> F64) -> List<F64> {
   for _ in 0..500 { _ = next() }
   List.filled_by(length, _ => next())
