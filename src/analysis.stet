@@ -2,36 +2,14 @@
 import ./delay
 import ./dimension
 import ./divergence { Curve }
-import ./exponent { Bounds, Criteria, Estimate }
+import ./exponent { Criteria, Estimate }
+import ./maps
 import ./neighbors { Embedding, Index, TooShort }
 import ./ranking { Ranking }
 import ./series { Series }
+import ./settings { Settings }
 import ./verdict { Verdict }
-
-// The upper limit only keeps products of these numbers from overflowing.
-pub type Count = Int where 1 <= it <= 1_000_000_000
-pub type CountOrZero = Int where 0 <= it <= 1_000_000_000
-
-// Any smooth signal nearly follows from its last two samples, so a map has to be rougher than this.
-const max_map_autocorrelation = 0.9
-
-// These are shares of false neighbors in dimension 2.
-const max_false_in_map = 0.01
-const min_false_if_scrambled = 0.1
-
-// Lengths of time are in samples. A setting that's none is chosen from the signal.
-pub data Settings {
-  delay: Count? = none,
-  dimension: Count? = none,
-  max_dimension: Count = 10,
-  window: CountOrZero? = none,
-  steps: Count? = none,
-  min_stretch: Count? = none,
-  fit: Bounds? = none,
-  horizon: Count? = none,
-  imitations: Count = 99,
-  seed: Int = 1,
-}
+import ./windows { WindowRule }
 
 pub data Analysis {
   samples: Int,
@@ -136,17 +114,18 @@ pub fn analyze(signal: Series, settings: Settings) -> Analysis uses nothing {
   // claim can't cover `Index.new` from here, since the imitations call it in parallel. So each
   // stage has its own.)
   claim never uses Index.new except [
-    choose_delay,
+    maps.correct_delay,
     dimension.choose,
     divergence.follow,
     ranking.rank,
   ]
   claim if succeeds and settings.delay is none {
-    any choose_delay(judged, used_decorrelation, used_window) returned chosen {
+    any maps.correct_delay(judged, usual, rule) returned chosen {
       identical(chosen, result.delay)
         and identical(judged, signal)
-        and used_decorrelation == delay.decorrelation_time(signal.values)
-        and used_window == settings.window
+        and identical(usual, delay.choose(signal.values, rule.decorrelation))
+        and rule.decorrelation == delay.decorrelation_time(signal.values)
+        and rule.given == settings.window
     }
   }
 
@@ -184,12 +163,13 @@ pub fn analyze(signal: Series, settings: Settings) -> Analysis uses nothing {
   }
 
   decorrelation = delay.decorrelation_time(signal.values)
+  window_rule = WindowRule { given: settings.window, decorrelation }
   delay_choice = match settings.delay {
     some(samples) => delay.Choice { samples, basis: :given }
-    none => choose_delay(signal, decorrelation, settings.window)
+    none => maps.correct_delay(signal, delay.choose(signal.values, decorrelation), window_rule)
   }
 
-  window = window_for(delay_choice.samples, decorrelation, settings.window)
+  window = window_rule.for_delay(delay_choice.samples)
   dimension_choice = match settings.dimension {
     some(coordinates) => dimension.Choice { coordinates, basis: :given }
     none => dimension.choose(signal, delay_choice.samples, window, settings.max_dimension)
@@ -237,54 +217,6 @@ pub fn analyze(signal: Series, settings: Settings) -> Analysis uses nothing {
     seed: settings.seed,
     ranking: ranking.rank(signal.values, plan),
   }
-}
-
-fn window_for(delay_samples: Int, decorrelation: Int, given: CountOrZero?) -> Int {
-  given else (4 * max(decorrelation, delay_samples))
-}
-
-// A map that stays in one lobe for a while looks as slow as a flow, but a long delay scrambles it.
-fn choose_delay(signal: Series, decorrelation: Int, window: CountOrZero?) -> delay.Choice {
-  proved require decorrelation >= 1
-
-  // This is README.md's rule, with its own numbers.
-  spec usual = delay.choose(signal.values, decorrelation)
-  spec short = Embedding { delay: 1, dimension: 2, window: window else (4 * decorrelation) }
-  spec long = Embedding {
-    delay: usual.samples,
-    dimension: 2,
-    window: window else (4 * max(decorrelation, usual.samples)),
-  }
-
-  claim if usual.samples > 1
-      and delay.autocorrelation_at_1(signal.values) < 0.9
-      and signal.values.size - 2 * long.delay > 2 * long.window + 1
-      and dimension.false_share(signal, short) <= 0.01
-      and dimension.false_share(signal, long) > 0.1 {
-    result.samples == 1 and result.basis == :map
-  } else {
-    identical(result, usual)
-  }
-
-  claim before Index.new(_, used, _, _) {
-    used.window == (window else (4 * max(decorrelation, used.delay)))
-  }
-
-  found = delay.choose(signal.values, decorrelation)
-  is_map = acts_as_map(signal, found.samples, decorrelation, window) catch TooShort(_) { false }
-  if is_map { delay.Choice { ..found, samples: 1, basis: :map } } else { found }
-}
-
-fn acts_as_map(signal: Series, found: Int, decorrelation: Int, window: CountOrZero?) -> Bool {
-  found > 1
-    and delay.autocorrelation_at_1(signal.values) < max_map_autocorrelation
-    and false_share_in_2(signal, 1, decorrelation, window) <= max_false_in_map
-    and false_share_in_2(signal, found, decorrelation, window) > min_false_if_scrambled
-}
-
-fn false_share_in_2(signal: Series, samples: Int, decorrelation: Int, given: CountOrZero?) -> F64 {
-  window = window_for(samples, decorrelation, given)
-  dimension.false_share(signal, Embedding { delay: samples, dimension: 2, window })
 }
 
 // Giving the stretch never changes the delay, the dimension, the curve or the rank.

@@ -1,10 +1,11 @@
 // Takes a recording through every check, from the samples as they were read to what's reported.
-import ./analysis { Analysis, Settings }
+import ./analysis { Analysis }
 import ./exponent { PastTheCurve }
 import ./imitations { Segment }
 import ./neighbors { TooShort }
 import ./ranges { Range }
 import ./series { Series }
+import ./settings { Settings }
 import ./trend { Degree, Trend }
 import ./warnings { Warnings }
 

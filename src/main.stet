@@ -2,7 +2,6 @@
 import cli
 import io
 import system
-import ./analysis { Count, CountOrZero, Settings }
 import ./exponent { Bounds }
 import ./export
 import ./findings { Findings }
@@ -10,6 +9,7 @@ import ./parts { Comparison, PartCount }
 import ./ranges { Position, Range }
 import ./report
 import ./samples
+import ./settings { Count, CountOrZero, Settings }
 import ./trend { Degree }
 
 type Interval = F64 where 1e-100 <= it <= 1e100, "must be from 1e-100 to 1e100"

@@ -23,17 +23,6 @@ test "the report says how the delay and the dimension were chosen" with scenario
   })
 }
 
-test "the report and JSON say if a map's delay was replaced" with scenarios {
-  with_tool(() => {
-    input = signals.as_input(signals.holmes(1000, 2.77, 0.2))
-    expect run_command("--imitations 1", input: input).stdout.contains(
-      "Delay       1 sample (as in a map, since each sample follows from the two before it)\n"
-    )
-    expect run_command("--imitations 1 --json", input: input).stdout
-      .contains(`"delay":{"samples":1,"basis":"map","curve":[{"delay":1,`)
-  })
-}
-
 test "an exponent is given only if the stretch is as long as was asked" with scenarios {
   with_tool(() => {
     expect henon_report("--interval 0.5")

@@ -1,8 +1,8 @@
 // Splits the chosen samples into parts, examines each alone, and compares their answers.
 import math
-import ./analysis { Settings }
 import ./findings { Answer }
 import ./ranges { Range }
+import ./settings { Settings }
 import ./trend { Degree }
 import ./verdict { Verdict }
 
