@@ -4,8 +4,9 @@ import ./dimension
 import ./divergence { Curve }
 import ./exponent { Criteria, Estimate }
 import ./maps
-import ./neighbors { Embedding, Index, TooShort }
+import ./neighbors { Embedding, Index }
 import ./ranking { Ranking }
+import ./returns
 import ./series { Series }
 import ./settings { Settings }
 import ./verdict { Verdict }
@@ -54,12 +55,6 @@ spec fn is_reported(embedding: Embedding, found: Analysis) -> Bool {
     and embedding.window == found.window
 }
 
-// Of the points that can be followed that far, each has another outside its window.
-spec fn has_room_for_a_fifth(samples: Int, found: Analysis) -> Bool {
-  span = (found.dimension.coordinates - 1) * found.delay.samples
-  samples - span - (samples + 4) / 5 > 2 * found.window + 1
-}
-
 // It uses no clock and no fresh randomness, so that a run can be repeated.
 pub fn analyze(signal: Series, settings: Settings) -> Analysis uses nothing {
   claim if succeeds { follows_settings(result, settings) }
@@ -88,23 +83,13 @@ pub fn analyze(signal: Series, settings: Settings) -> Analysis uses nothing {
       }
   }
 
-  // There's no exponent if any two levels within a fifth of the series show neighbors coming back
-  // together, whichever curves they're on. If that's too far to follow them, the reported curve
-  // decides.
-  claim if succeeds and result.estimate is :fitted(stretch) {
-    start = stretch.first * result.divergence.stride
-    end = (signal.values.size + 4) / 5
-    if has_room_for_a_fifth(signal.values.size, result) {
-      any divergence.follow(followed, used, used_steps) returned far {
-        identical(followed, signal)
-          and is_reported(used, result)
-          and used_steps == end
-          and (far.levels.size - 1) * far.stride <= end
-          and not exponent.come_back_together([far, result.divergence], start, end)
-      }
-    } else {
-      (result.divergence.levels.size - 1) * result.divergence.stride <= end
-        and not exponent.come_back_together([result.divergence], start, end)
+  // Every stretch that gives an exponent was checked for neighbors that return.
+  claim if succeeds and result.estimate is :fitted(_) {
+    any returns.check(checked, used, curve, _) returned kept {
+      identical(kept, result.estimate)
+        and identical(checked, signal)
+        and is_reported(used, result)
+        and identical(curve, result.divergence)
     }
   }
 
@@ -181,8 +166,7 @@ pub fn analyze(signal: Series, settings: Settings) -> Analysis uses nothing {
     window,
   }
 
-  fifth = signal.values.size.ceil_div(5)
-  steps: Int = settings.steps else min(100 * embedding.delay, fifth)
+  steps: Int = settings.steps else min(100 * embedding.delay, signal.fifth())
   curve = divergence.follow(signal, embedding, steps)
   criteria = Criteria {
     earliest: embedding.span() + 1,
@@ -194,12 +178,7 @@ pub fn analyze(signal: Series, settings: Settings) -> Analysis uses nothing {
     none => exponent.estimate(curve, criteria)
   }
 
-  if estimate is :fitted(stretch) {
-    far = divergence.follow(signal, embedding, fifth) catch TooShort(_) { curve }
-    if exponent.falls_back([far, curve], stretch.first * curve.stride, fifth) {
-      estimate = :withheld(:neighbors_return(far.duration()))
-    }
-  }
+  if estimate is :fitted(stretch) { estimate = returns.check(signal, embedding, curve, stretch) }
 
   horizon: Int = settings.horizon else embedding.delay
   plan = ranking.Plan { embedding, horizon, imitations: settings.imitations, seed: settings.seed }

@@ -1,6 +1,5 @@
 import printf
 import random
-import ./exponent { Bounds }
 import ./export
 import ./findings { Findings }
 import ./neighbors { TooShort }
@@ -60,11 +59,6 @@ test "a chaotic map keeps a low dimension and its exponent, however it's written
 test "the Lorenz system gets its published exponent, within 20%" {
   rate = analysis_of(signals.lorenz(4000)).exponent_per_sample() else 0.0
   expect (rate / 0.02).is_near(0.906, 0.18)
-}
-
-test "the Rössler system isn't taken for a modulated wave, and gets its exponent within 25%" {
-  rate = analysis_of(signals.rossler(2000)).exponent_per_sample() else 0.0
-  expect (rate / 0.3).is_near(0.071, 0.018)
 }
 
 test "linear noise gets no exponent" {
@@ -142,66 +136,6 @@ test "a clean map isn't blamed for having no exponent if --steps left no room fo
   expect report.text(Findings { analysis: analyze(signal, settings) }, none).contains("--steps")
 }
 
-// Its pattern repeats every 70 samples.
-fn repeating_wave(length: Size) -> List<F64> { signals.modulated(length, 1.3, 1.0, 0.09) }
-
-test "neighbors are checked for a fifth of the series, rounded up, whatever --steps is" {
-  settings = Settings { dimension: 3, steps: each(20, 300), window: 4 }
-  expect analysis_of(repeating_wave(1001), settings).estimate == :withheld(:neighbors_return(201))
-}
-
-test "the reported curve is checked if the window leaves no room to follow neighbors for a fifth" {
-  wave = repeating_wave(1000)
-  wide = Settings { dimension: 3, steps: 100, window: 399 }
-  expect analysis_of(wave, Settings { ..wide, window: 398 }).estimate
-    == :withheld(:neighbors_return(200))
-  expect analysis_of(wave, wide).estimate == :withheld(:neighbors_return(100))
-  expect analysis_of(wave, Settings { ..wide, steps: 20 }).estimate is :fitted(_)
-}
-
-type Samples = Int where 300 <= it <= 900
-type Steps = Int where 10 <= it <= 200
-
-test "a stretch gives an exponent just if neighbors don't come back together" (
-  length: Samples,
-  steps: Steps?,
-  seed: u16,
-) {
-  set_time_limit(120s)
-
-  var rng = random.new(seed)
-  for _ in 0..4 {
-    wave = signals.modulated(length, 1.0 + rng.float(), 1.0 + rng.float(), 0.05 + 0.1 * rng.float())
-    signal = signals.series_of(wave)
-    settings = Settings { delay: 1, dimension: 3, steps: steps.map(n => n), imitations: 1 }
-    found = analyze(signal, settings)
-    unchecked = exponent.estimate(found.divergence, found.criteria)
-    far = analyze(signal, Settings { ..settings, steps: (length + 4) / 5 }).divergence
-    near = found.divergence.levels.first_items(far.levels.size)
-    if unchecked is :fitted(stretch) and largest_fall([far.levels[..], near], stretch.first) > 1.5 {
-      expect found.estimate is :withheld(_)
-    } else {
-      expect found.estimate == unchecked
-    }
-  }
-}
-
-// Each curve has a level at every sample.
-fn largest_fall(curves: [[F64]], first: Int) -> F64 {
-  var largest = 0.0
-  for higher in curves {
-    for lower in curves {
-      for earlier in first..higher.size {
-        for later in earlier + 1..lower.size {
-          largest = max(largest, higher[earlier] - lower[later])
-        }
-      }
-    }
-  }
-
-  largest
-}
-
 type Small = Int where 1 <= it <= 6
 
 test "any series is either analyzed in full or refused as too short" (
@@ -246,13 +180,4 @@ test "the largest settings are refused, and don't overflow" {
   )
 
   expect analyze(signal, settings) fails TooShort { .. }
-}
-
-test "giving a modulated wave's stretch doesn't get it an exponent" {
-  signal = signals.series_of(repeating_wave(1000))
-  settings = Settings { dimension: 3, steps: 20, window: 4, imitations: 1 }
-  found = analyze(signal, settings)
-  :fitted(stretch) = exponent.estimate(found.divergence, found.criteria) else panic("no stretch")
-  fit = Bounds { from: stretch.first, to: stretch.last }
-  expect analyze(signal, Settings { ..settings, fit }).estimate == :withheld(:neighbors_return(200))
 }

@@ -60,7 +60,6 @@ const min_points = 5
 const min_rise = 1.0  // The distance has to grow by a factor of e.
 const max_deviation = 0.1
 const max_deviation_per_rise = 0.05
-const max_fall = 1.5
 
 // Every curve bends as it nears the level of unrelated points, which would lower the slope.
 const headroom = 1.0
@@ -88,22 +87,6 @@ pub spec fn is_long_and_straight(stretch: Stretch, curve: Curve, criteria: Crite
         and deviation <= 0.05 * rise
         and curve.levels[i] <= curve.unrelated_level - 1.0
     }
-}
-
-// This is README.md's rule too, on the curves' levels from `start` to `end`, which are in samples.
-pub spec fn come_back_together(curves: [Curve], start: Int, end: Int) -> Bool {
-  any higher in curves {
-    any lower in curves { has_fall(higher, lower, start, end) }
-  }
-}
-
-spec fn has_fall(higher: Curve, lower: Curve, start: Int, end: Int) -> Bool {
-  any later in 0..lower.levels.size {
-    any earlier in 0..higher.levels.size {
-      start <= earlier * higher.stride < later * lower.stride <= end
-        and higher.levels[earlier] - lower.levels[later] > 1.5
-    }
-  }
 }
 
 // The stretch has all of the curve's levels that lie within the bounds, and no others.
@@ -164,27 +147,6 @@ pub fn estimate_given(bounds: Bounds, curve: Curve, criteria: Criteria) -> Estim
   stretch = fit(curve.levels[first..=last], first)
   if shape_flaw(stretch, curve) is some(flaw) { return :withheld(:given_stretch(flaw)) }
   :fitted(stretch)
-}
-
-// A wave brings its neighbors back together when its pattern repeats, and chaos doesn't. A thinned
-// curve can step over every fall, so the levels of all the curves are compared with each other.
-pub fn falls_back(curves: [Curve], start: Int, end: Int) -> Bool {
-  claim result == come_back_together(curves, start, end)
-
-  curves.any(higher => curves.any(lower => falls(higher, lower, start, end)))
-}
-
-fn falls(higher: Curve, lower: Curve, start: Int, end: Int) -> Bool {
-  claim result == has_fall(higher, lower, start, end)
-
-  for later, level in lower.levels {
-    for earlier, earlier_level in higher.levels {
-      is_in_order = start <= earlier * higher.stride < later * lower.stride <= end
-      if is_in_order and earlier_level - level > max_fall { return true }
-    }
-  }
-
-  false
 }
 
 // Unless the elapsed time grows 2.5 times along a stretch, even a power of time can look straight.

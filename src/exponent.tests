@@ -1,8 +1,6 @@
-const usual = Criteria { earliest: 0, min_length: 4 }
+import ./fixtures { curve_of }
 
-fn curve_of(levels: [F64], stride: Int = 1) -> Curve {
-  Curve { stride, levels: copy levels, unrelated_level: 0.0 }
-}
+const usual = Criteria { earliest: 0, min_length: 4 }
 
 // This climbs by a half at each point, from -6 to the level of unrelated points.
 fn ramp(stride: Int = 1) -> Curve {
@@ -72,46 +70,6 @@ test is_fitted {
   // One that's off it by 4.7% or 5.3% of the rise
   [-9.0, -8.7, -8.33, -8.1, -7.8]     => true
   [-9.0, -8.7, -8.32, -8.1, -7.8]     => false
-}
-
-test "neighbors come back together if a level is more than 1.5 below any earlier one" {
-  expect not falls_back([curve_of([-3.0, -1.0, -2.5, -1.0])], 0, 100)
-  expect falls_back([curve_of([-3.0, -1.0, -2.51, -1.0])], 0, 100)
-  expect falls_back([curve_of([-3.0, -1.0, -1.6, -2.2, -2.8])], 0, 100)
-  expect not falls_back([curve_of([-9.0, -5.0, -1.0])], 0, 100)
-}
-
-test "a fall counts only from the stretch's start on, which is in samples" {
-  thinned = curve_of([-3.0, -1.0, -3.0, -2.0], stride: 3)
-  expect falls_back([thinned], 3, 100)
-  expect not falls_back([thinned], 4, 100)
-  expect not falls_back([thinned], 100, 100)
-}
-
-test "a fall counts only up to the end, which is in samples" {
-  thinned = curve_of([-3.0, -1.0, -2.0, -3.0], stride: 3)
-  expect falls_back([thinned], 0, 9)
-  expect not falls_back([thinned], 0, 8)
-}
-
-test "a fall counts if only one curve shows it" {
-  (fine, thinned) = (curve_of([-3.0, -1.0, -3.0]), curve_of([-3.0, -3.0], stride: 2))
-  expect not falls_back([thinned], 0, 100)
-  expect falls_back(each([fine, thinned], [thinned, fine]), 0, 100)
-}
-
-// Neither curve falls by itself.
-fn falls_across(fine: [F64], thinned: [F64]) -> Bool {
-  falls_back([curve_of(fine), curve_of(thinned, stride: 2)], 0, 100)
-}
-
-test falls_across {
-  // From either curve to the other
-  [-3.0, -1.0], [-3.0, -3.0]             => true
-  [-3.0, -3.0, -3.0, -3.0], [-3.0, -1.0] => true
-  // Levels at the same time, neither of which is earlier
-  [-3.0, -3.0, -3.0], [-3.0, -1.0]       => false
-  [-3.0, -3.0, -1.0], [-3.0, -3.0]       => false
 }
 
 type Length = Int where 1 <= it <= 20

@@ -1,5 +1,4 @@
-// An analysis that's made by hand, for testing what's printed. Its curve is thinned and its numbers
-// differ, so that one can't stand in for another.
+// Results that are made by hand.
 import ./analysis { Analysis }
 import ./delay
 import ./dimension { Trial }
@@ -8,6 +7,8 @@ import ./exponent { Criteria, Stretch }
 import ./imitations { Segment }
 import ./ranking { Ranking }
 
+// This is for testing what's printed. Its curve is thinned and its numbers differ, so that one
+// can't stand in for another.
 pub fn thinned_analysis() -> Analysis {
   Analysis {
     samples: 900,
@@ -41,4 +42,9 @@ pub fn thinned_analysis() -> Analysis {
 // The signal's own error is 0.25.
 pub fn ranking_among(take errors: List<F64>) -> Ranking {
   Ranking(Segment { start: 12, length: 840 }, 0.25, errors)
+}
+
+// Unrelated points have a level of 0.
+pub fn curve_of(levels: [F64], stride: Int = 1) -> Curve {
+  Curve { stride, levels: copy levels, unrelated_level: 0.0 }
 }

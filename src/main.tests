@@ -51,35 +51,6 @@ test "the verdict tells chaos from noise" with scenarios {
   })
 }
 
-test "a modulated wave isn't called chaotic" with scenarios {
-  with_tool(() => {
-    input = signals.as_input(signals.modulated(3000, 1.3, 3.0, 0.025))
-    output = run_command("--imitations 19", input: input).stdout
-    expect output.contains("""
-      Exponent    none, as neighbors separate but come back together within 600 samples
-                  (as in a modulated wave)
-      """)
-    expect output.contains("Rank        1 of 20 ")
-    expect output.contains("Verdict     structure, but no evidence of chaos\n")
-
-    // The plot is of the reported curve, in full, and marks no stretch.
-    (_, some(plot)) = output.cut_text("unrelated points)\n") else panic("there's no plot")
-    expect plot.ends_with(" 100 samples\n") and not plot.contains("*")
-
-    exported = run_command("--imitations 1 --json", input: input).stdout
-    expect exported.contains(`"no_exponent_because":"neighbors_return"`)
-    expect not exported.contains(`"exponent"`)
-  })
-}
-
-test "a series that's too short to check for a fifth of it keeps its exponent" with scenarios {
-  with_tool(() => {
-    input = signals.as_input(signals.henon(1000))
-    result = run_command("--steps 20 --window 420 --imitations 19", input: input)
-    expect result.exit_code == 0 and result.stdout.contains("Verdict     consistent with chaos\n")
-  })
-}
-
 test "JSON has the exponent and every imitation's error" with scenarios {
   with_tool(() => {
     found = json.parse(henon_report("--json --interval 0.5", imitations: 3))

@@ -47,6 +47,9 @@ pub fn Series.new(samples: [F64], detrend: Degree? = none) -> Series {
   }
 }
 
+// A fifth of the number of samples, rounded up.
+pub fn Series.fifth(self) -> Int { @values.size.ceil_div(5) }
+
 // Measures from the first sample in decimal, in units of the last digit. A float rounds a sample
 // such as 1700000000.01, and that error would pass for a signal once the trend is gone.
 fn without_offset(samples: [F64]) -> List<F64> {
