@@ -1,22 +1,19 @@
 // Runs the stages in order, and fills in whatever the user didn't choose.
-import ./delay
 import ./dimension
 import ./divergence { Curve }
 import ./exponent { Criteria, Estimate }
 import ./maps
 import ./neighbors { Embedding, Index }
 import ./ranking { Ranking }
+import ./reconstruction { Reconstruction }
 import ./returns
 import ./series { Series }
 import ./settings { Settings }
 import ./verdict { Verdict }
-import ./windows { WindowRule }
 
 pub data Analysis {
   samples: Int,
-  delay: delay.Choice,
-  window: Int,
-  dimension: dimension.Choice,
+  reconstruction: Reconstruction,
   divergence: Curve,
   criteria: Criteria,
   is_stretch_given: Bool = false,
@@ -40,31 +37,31 @@ pub fn Analysis.exponent_per_sample(self) -> F64? {
 
 // What the user chose is what's reported, and the defaults come from the reported delay.
 pub spec fn follows_settings(found: Analysis, settings: Settings) -> Bool {
-  found.delay.samples == (settings.delay else found.delay.samples)
-    and found.dimension.coordinates == (settings.dimension else found.dimension.coordinates)
-    and found.window == (settings.window else found.window)
-    and found.criteria.min_length == (settings.min_stretch else (4 * found.delay.samples))
+  found.criteria.min_length == (settings.min_stretch else (4 * found.reconstruction.delay.samples))
     and found.is_stretch_given == (settings.fit is not none)
-    and found.horizon == (settings.horizon else found.delay.samples)
+    and found.horizon == (settings.horizon else found.reconstruction.delay.samples)
     and found.seed == settings.seed
 }
 
 spec fn is_reported(embedding: Embedding, found: Analysis) -> Bool {
-  embedding.delay == found.delay.samples
-    and embedding.dimension == found.dimension.coordinates
-    and embedding.window == found.window
+  embedding.delay == found.reconstruction.delay.samples
+    and embedding.dimension == found.reconstruction.dimension.coordinates
+    and embedding.window == found.reconstruction.window
 }
 
 // It uses no clock and no fresh randomness, so that a run can be repeated.
 pub fn analyze(signal: Series, settings: Settings) -> Analysis uses nothing {
   claim if succeeds { follows_settings(result, settings) }
-  claim if succeeds and settings.window is none {
-    result.window == 4 * max(delay.decorrelation_time(signal.values), result.delay.samples)
+  claim if succeeds {
+    any reconstruction.choose(judged, asked) returned made {
+      identical(made, result.reconstruction) and identical(judged, signal) and asked == settings
+    }
   }
 
   // A stretch can't start while a pair still holds a sample that it was matched on.
   claim if succeeds {
-    result.criteria.earliest == (result.dimension.coordinates - 1) * result.delay.samples + 1
+    result.criteria.earliest
+      == (result.reconstruction.dimension.coordinates - 1) * result.reconstruction.delay.samples + 1
   }
 
   claim if succeeds and result.estimate is :fitted(stretch) {
@@ -104,25 +101,6 @@ pub fn analyze(signal: Series, settings: Settings) -> Analysis uses nothing {
     divergence.follow,
     ranking.rank,
   ]
-  claim if succeeds and settings.delay is none {
-    any maps.correct_delay(judged, usual, rule) returned chosen {
-      identical(chosen, result.delay)
-        and identical(judged, signal)
-        and identical(usual, delay.choose(signal.values, rule.decorrelation))
-        and rule.decorrelation == delay.decorrelation_time(signal.values)
-        and rule.given == settings.window
-    }
-  }
-
-  claim if succeeds and settings.dimension is none {
-    any dimension.choose(_, used_delay, used_window, highest) returned chosen {
-      identical(chosen, result.dimension)
-        and used_delay == result.delay.samples
-        and used_window == result.window
-        and highest == settings.max_dimension
-    }
-  }
-
   claim if succeeds {
     any ranking.rank(values, asked) returned ranked {
       identical(ranked, result.ranking)
@@ -147,25 +125,8 @@ pub fn analyze(signal: Series, settings: Settings) -> Analysis uses nothing {
     }
   }
 
-  decorrelation = delay.decorrelation_time(signal.values)
-  window_rule = WindowRule { given: settings.window, decorrelation }
-  delay_choice = match settings.delay {
-    some(samples) => delay.Choice { samples, basis: :given }
-    none => maps.correct_delay(signal, delay.choose(signal.values, decorrelation), window_rule)
-  }
-
-  window = window_rule.for_delay(delay_choice.samples)
-  dimension_choice = match settings.dimension {
-    some(coordinates) => dimension.Choice { coordinates, basis: :given }
-    none => dimension.choose(signal, delay_choice.samples, window, settings.max_dimension)
-  }
-
-  embedding = Embedding {
-    delay: delay_choice.samples,
-    dimension: dimension_choice.coordinates,
-    window,
-  }
-
+  chosen = reconstruction.choose(signal, settings)
+  embedding = chosen.embedding()
   steps: Int = settings.steps else min(100 * embedding.delay, signal.fifth())
   curve = divergence.follow(signal, embedding, steps)
   criteria = Criteria {
@@ -185,9 +146,7 @@ pub fn analyze(signal: Series, settings: Settings) -> Analysis uses nothing {
 
   Analysis {
     samples: signal.values.size,
-    delay: delay_choice,
-    window,
-    dimension: dimension_choice,
+    reconstruction: chosen,
     divergence: curve,
     criteria,
     is_stretch_given: settings.fit is not none,

@@ -52,7 +52,8 @@ test "a chaotic map keeps a low dimension and its exponent, however it's written
   found = analysis_of(samples, Settings { steps: 20 })
 
   // The logistic map needs just one, but rounding that README.md's rule doesn't cover can add one.
-  expect found.dimension.coordinates == 2 or (not is_henon and found.dimension.coordinates == 1)
+  coordinates = found.reconstruction.dimension.coordinates
+  expect coordinates == 2 or (not is_henon and coordinates == 1)
   expect (found.exponent_per_sample() else 0.0).is_near(rate, 0.2 * rate)
 }
 
@@ -70,35 +71,23 @@ test "a periodic signal gets no exponent" {
   expect analysis_of(signals.sine(600, each(7.0, 23.71))).exponent_per_sample() is none
 }
 
-// Its decorrelation time is 8 samples.
-fn slow_wave() -> List<F64> { signals.sine(601, 40.0) }
-
-test "the default window is four decorrelation times or four delays, whichever is longer" {
-  expect analysis_of(slow_wave(), Settings { delay: 3 }).window == 32
-  expect analysis_of(slow_wave(), Settings { delay: 12 }).window == 48
-
-  chosen = analysis_of(slow_wave())
-  expect chosen.window == 4 * max(8, chosen.delay.samples)
-}
-
-test "a window that's given is kept, however small" {
-  expect analysis_of(slow_wave(), Settings { delay: 12, window: 0 }).window == 0
-}
-
 test "a stretch starts after a point's last coordinate, and by default lasts four delays" {
-  expect analysis_of(slow_wave(), Settings { delay: 7, dimension: 3 }).criteria
+  expect analysis_of(signals.slow_wave(), Settings { delay: 7, dimension: 3 }).criteria
     == Criteria { earliest: 15, min_length: 28 }
-  expect analysis_of(slow_wave(), Settings { delay: 7, dimension: 1, min_stretch: 2 }).criteria
-    == Criteria { earliest: 1, min_length: 2 }
+  expect analysis_of(signals.slow_wave(), Settings {
+    delay: 7,
+    dimension: 1,
+    min_stretch: 2,
+  }).criteria == Criteria { earliest: 1, min_length: 2 }
 }
 
 test "the default horizon is the delay" {
-  expect analysis_of(slow_wave(), Settings { delay: 7 }).horizon == 7
+  expect analysis_of(signals.slow_wave(), Settings { delay: 7 }).horizon == 7
 }
 
 test "neighbors are followed for 100 delays or a fifth of the series, whichever is less" {
-  expect analysis_of(slow_wave(), Settings { delay: 1 }).divergence.levels.size == 1 + 100
-  expect analysis_of(slow_wave(), Settings { delay: 2 }).divergence.levels.size == 1 + 121
+  expect analysis_of(signals.slow_wave(), Settings { delay: 1 }).divergence.levels.size == 1 + 100
+  expect analysis_of(signals.slow_wave(), Settings { delay: 2 }).divergence.levels.size == 1 + 121
 }
 
 // Each stage looks a different way ahead, so the number of samples that's needed shows which one

@@ -94,7 +94,8 @@ fn part_json(part: Part, interval: F64?) -> json.RawJson {
 fn Export.new(findings: Findings, interval: F64?) -> Export {
   spec made = findings.analysis
   claim result.verdict == made.verdict()
-  claim result.window == made.window and result.min_stretch == made.criteria.min_length
+  claim result.window == made.reconstruction.window
+    and result.min_stretch == made.criteria.min_length
   claim result.prediction.rank == made.ranking.rank
     and identical(result.prediction.imitation_errors, made.ranking.imitation_errors)
   claim result.range == findings.range and identical(result.trend, findings.trend)
@@ -125,9 +126,9 @@ fn Export.new(findings: Findings, interval: F64?) -> Export {
     samples: found.samples,
     range: findings.range,
     trend: findings.trend,
-    delay: found.delay,
-    window: found.window,
-    dimension: found.dimension,
+    delay: found.reconstruction.delay,
+    window: found.reconstruction.window,
+    dimension: found.reconstruction.dimension,
     exponent: if found.estimate is :fitted(stretch) {
       exponent_of(stretch, found, interval)
     } else {

@@ -6,25 +6,28 @@ import ./divergence { Curve }
 import ./exponent { Criteria, Stretch }
 import ./imitations { Segment }
 import ./ranking { Ranking }
+import ./reconstruction { Reconstruction }
 
 // This is for testing what's printed. Its curve is thinned and its numbers differ, so that one
 // can't stand in for another.
 pub fn thinned_analysis() -> Analysis {
   Analysis {
     samples: 900,
-    delay: delay.Choice {
-      samples: 7,
-      basis: :first_minimum,
-      curve: [delay.Information { delay: 1, nats: 1.75 }],
-    },
-    window: 33,
-    dimension: dimension.Choice {
-      coordinates: 2,
-      basis: :few_false_neighbors,
-      curve: [
-        Trial { dimension: 1, false_share: 0.625 },
-        Trial { dimension: 2, false_share: 0.004 },
-      ],
+    reconstruction: Reconstruction {
+      delay: delay.Choice {
+        samples: 7,
+        basis: :first_minimum,
+        curve: [delay.Information { delay: 1, nats: 1.75 }],
+      },
+      window: 33,
+      dimension: dimension.Choice {
+        coordinates: 2,
+        basis: :few_false_neighbors,
+        curve: [
+          Trial { dimension: 1, false_share: 0.625 },
+          Trial { dimension: 2, false_share: 0.004 },
+        ],
+      },
     },
     divergence: Curve {
       stride: 10,

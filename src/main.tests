@@ -5,24 +5,6 @@ import server/scenarios { CommandResult, run_command }
 import ./command { henon_report, refusal, undemanding, warnings_in, with_tool }
 import ./signals
 
-test "the report says how the delay and the dimension were chosen" with scenarios {
-  with_tool(() => {
-    expect henon_report("").starts_with("""
-      Samples     500
-      Delay       1 sample (decorrelation time, as mutual information has no clear minimum)
-      Window      neighbors are more than 4 samples apart
-      Dimension   2 (first with at most 1% false neighbors)
-      """)
-    expect henon_report("--delay 2 --dimension 3 --window 9").starts_with("""
-      Samples     500
-      Delay       2 samples (given)
-      Window      neighbors are more than 9 samples apart
-      Dimension   3 (given)
-      """)
-    expect henon_report("--max-dimension 1").contains("Dimension   1 (a best guess")
-  })
-}
-
 test "an exponent is given only if the stretch is as long as was asked" with scenarios {
   with_tool(() => {
     expect henon_report("--interval 0.5")
@@ -199,14 +181,6 @@ test "flat parts are reported just if together they hold a twentieth of the samp
     } else {
       expect printed.all(line => line.contains("wild")) and not exported.contains("flat_part")
     }
-  })
-}
-
-test "the window is never shrunk to fit a short series" with scenarios {
-  with_tool(() => {
-    result = run_command("--window 250", input: signals.as_input(signals.henon(500)))
-    expect (result.exit_code, result.stdout) == (1, "")
-    expect result.stderr.contains("500 of the 503 needed")
   })
 }
 

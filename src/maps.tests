@@ -31,8 +31,8 @@ test "a noiseless map gets its exponent, however long it stays in each lobe" (
 test "a map is recognized whatever dimension is asked for, and a given delay is kept" {
   samples = signals.holmes(1000, 2.77, 0.2)
   settings = each(Settings { dimension: 3 }, Settings { max_dimension: 1 })
-  expect analysis_of(samples, settings).delay.basis == :map
-  expect analysis_of(samples, Settings { delay: 38 }).delay
+  expect analysis_of(samples, settings).reconstruction.delay.basis == :map
+  expect analysis_of(samples, Settings { delay: 38 }).reconstruction.delay
     == delay.Choice { samples: 38, basis: :given }
 }
 
@@ -47,7 +47,7 @@ test "a flow, a quick wave, noise and a noisy map keep the delay that was found"
     List.filled_by(1000, time => clean[time] + 0.2 * kicks[time]),
   )
 
-  found = analysis_of(samples).delay
+  found = analysis_of(samples).reconstruction.delay
   expect found.samples > 1 and found.basis != :map
 }
 

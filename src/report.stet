@@ -9,6 +9,7 @@ import ./imitations { Segment }
 import ./parts { Comparison, MeanExponent, Part }
 import ./plot
 import ./ranges { Range }
+import ./reconstruction { Reconstruction }
 import ./trend { Trend }
 import ./verdict { Verdict }
 import ./warnings { Warnings }
@@ -19,9 +20,7 @@ pub fn text(findings: Findings, interval: F64?) -> Text {
   [
     samples_entry(found.samples, findings.range),
     findings.trend.map(removed => entry("Trend", [trend_line(removed)])) else "",
-    entry("Delay", ["{samples(found.delay.samples)} ({delay_reason(found.delay.basis)})"]),
-    entry("Window", ["neighbors are more than {samples(found.window)} apart"]),
-    entry("Dimension", dimension_lines(found.dimension)),
+    reconstruction_entries(found.reconstruction),
     entry("Exponent", exponent_lines(found, interval)),
     entry("Prediction", prediction_lines(found, findings.segment())),
     entry("Rank", [rank_line(found)]),
@@ -59,7 +58,8 @@ fn part_entries(label: Str, part: Part) -> Text {
 fn summary(found: Analysis) -> Text {
   rate = found.exponent_per_sample().map(per_sample => "exponent {three_digits(per_sample)}")
     else "no exponent"
-  "delay {found.delay.samples}, dimension {found.dimension.coordinates}, {rate}, "
+  chosen = found.reconstruction
+  "delay {chosen.delay.samples}, dimension {chosen.dimension.coordinates}, {rate}, "
     + "rank {found.ranking.rank} of {found.ranking.places()}"
 }
 
@@ -99,6 +99,12 @@ fn trend_line(removed: Trend) -> Text {
 }
 
 fn samples(count: Int) -> Text { count.with_noun("sample", "samples") }
+
+fn reconstruction_entries(chosen: Reconstruction) -> Text {
+  entry("Delay", ["{samples(chosen.delay.samples)} ({delay_reason(chosen.delay.basis)})"])
+    + entry("Window", ["neighbors are more than {samples(chosen.window)} apart"])
+    + entry("Dimension", dimension_lines(chosen.dimension))
+}
 
 table delay_reason(basis: delay.Basis) -> Str {
   :first_minimum => "first minimum of mutual information"

@@ -12,6 +12,9 @@ pub fn sine(length: Size, period: F64) -> List<F64> {
   List.filled_by(length, time => (6.283185307179586 * F64(time) / period).sin())
 }
 
+// Its decorrelation time is 8 samples.
+pub fn slow_wave() -> List<F64> { sine(601, 40.0) }
+
 // A regular wave whose frequency swings. `carrier` and `swing` are in radians per sample.
 pub fn modulated(length: Size, carrier: F64, depth: F64, swing: F64) -> List<F64> {
   List.filled_by(length, time => (carrier * F64(time) + depth * (swing * F64(time)).sin()).sin())
