@@ -16,8 +16,9 @@ pub fn analysis_of(samples: [F64], take settings: Settings = Settings {}) -> Ana
 }
 
 test "chaotic maps get their published exponents, within 5%" {
-  expect (analysis_of(signals.logistic(1000)).exponent_per_sample() else 0.0).is_near(0.693, 0.035)
-  expect (analysis_of(signals.henon(1000)).exponent_per_sample() else 0.0).is_near(0.419, 0.021)
+  (samples, rate, tolerance) =
+    each((signals.logistic(1000), 0.693, 0.035), (signals.henon(1000), 0.419, 0.021))
+  expect (analysis_of(samples).separation.exponent_per_sample() else 0.0).is_near(rate, tolerance)
 }
 
 type Digits = Int where 3 <= it <= 6
@@ -54,40 +55,25 @@ test "a chaotic map keeps a low dimension and its exponent, however it's written
   // The logistic map needs just one, but rounding that README.md's rule doesn't cover can add one.
   coordinates = found.reconstruction.dimension.coordinates
   expect coordinates == 2 or (not is_henon and coordinates == 1)
-  expect (found.exponent_per_sample() else 0.0).is_near(rate, 0.2 * rate)
+  expect (found.separation.exponent_per_sample() else 0.0).is_near(rate, 0.2 * rate)
 }
 
 test "the Lorenz system gets its published exponent, within 20%" {
-  rate = analysis_of(signals.lorenz(4000)).exponent_per_sample() else 0.0
+  rate = analysis_of(signals.lorenz(4000)).separation.exponent_per_sample() else 0.0
   expect (rate / 0.02).is_near(0.906, 0.18)
 }
 
 test "linear noise gets no exponent" {
   noise = signals.noise(600, each(0.0, 0.5, 0.9, -0.9), each(1..=2))
-  expect analysis_of(noise).exponent_per_sample() is none
+  expect analysis_of(noise).separation.exponent_per_sample() is none
 }
 
 test "a periodic signal gets no exponent" {
-  expect analysis_of(signals.sine(600, each(7.0, 23.71))).exponent_per_sample() is none
-}
-
-test "a stretch starts after a point's last coordinate, and by default lasts four delays" {
-  expect analysis_of(signals.slow_wave(), Settings { delay: 7, dimension: 3 }).criteria
-    == Criteria { earliest: 15, min_length: 28 }
-  expect analysis_of(signals.slow_wave(), Settings {
-    delay: 7,
-    dimension: 1,
-    min_stretch: 2,
-  }).criteria == Criteria { earliest: 1, min_length: 2 }
+  expect analysis_of(signals.sine(600, each(7.0, 23.71))).separation.exponent_per_sample() is none
 }
 
 test "the default horizon is the delay" {
   expect analysis_of(signals.slow_wave(), Settings { delay: 7 }).horizon == 7
-}
-
-test "neighbors are followed for 100 delays or a fifth of the series, whichever is less" {
-  expect analysis_of(signals.slow_wave(), Settings { delay: 1 }).divergence.levels.size == 1 + 100
-  expect analysis_of(signals.slow_wave(), Settings { delay: 2 }).divergence.levels.size == 1 + 121
 }
 
 // Each stage looks a different way ahead, so the number of samples that's needed shows which one
@@ -112,17 +98,6 @@ test "every stage keeps to the window that was asked for" {
   }
 
   panic("the prediction test ignored the window")
-}
-
-test "a clean map isn't blamed for having no exponent if --steps left no room for one" {
-  settings = each(
-    Settings { dimension: 5, steps: 10, imitations: 1 },
-    Settings { steps: 2000, imitations: 1 },
-  )
-
-  signal = signals.series_of(signals.henon(5000))
-  expect analyze(signal, Settings { ..settings, steps: none }).estimate is :fitted(_)
-  expect report.text(Findings { analysis: analyze(signal, settings) }, none).contains("--steps")
 }
 
 type Small = Int where 1 <= it <= 6

@@ -1,6 +1,5 @@
 // Writes an analysis as JSON, with every curve, for plotting or for other programs.
 import json { Json }
-import ./analysis { Analysis }
 import ./delay
 import ./dimension
 import ./exponent { Reason, Stretch }
@@ -8,6 +7,7 @@ import ./findings { Findings }
 import ./imitations { Segment }
 import ./parts { Comparison, Part }
 import ./ranges { Range }
+import ./separation { Separation }
 import ./trend { Trend }
 import ./verdict { Verdict }
 import ./warnings { FlatPart, WildSamples }
@@ -95,31 +95,32 @@ fn Export.new(findings: Findings, interval: F64?) -> Export {
   spec made = findings.analysis
   claim result.verdict == made.verdict()
   claim result.window == made.reconstruction.window
-    and result.min_stretch == made.criteria.min_length
+    and result.min_stretch == made.separation.criteria.min_length
   claim result.prediction.rank == made.ranking.rank
     and identical(result.prediction.imitation_errors, made.ranking.imitation_errors)
   claim result.range == findings.range and identical(result.trend, findings.trend)
   claim result.prediction.segment.start
     == made.ranking.segment.start
       + (if findings.range is some(range) { range.first - 1 } else { 0 })
-  claim (result.exponent is none) == (made.estimate is :withheld(_))
+  claim (result.exponent is none) == (made.separation.estimate is :withheld(_))
   claim if result.exponent is some(exported) {
-    exported.given == (if made.is_stretch_given { some(true) } else { none })
+    exported.given == (if made.separation.is_stretch_given { some(true) } else { none })
   }
 
   claim result.wild_samples == findings.warned.wild_samples
     and result.flat_part == findings.warned.flat_part
 
   // A reader finds the fitted stretch by looking up `from` and `to` in the exported curve.
-  claim if made.estimate is :fitted(stretch)
-      and 0 <= stretch.first <= stretch.last < made.divergence.levels.size {
+  claim if made.separation.estimate is :fitted(stretch)
+      and 0 <= stretch.first <= stretch.last < made.separation.curve.levels.size {
     result.exponent is some(given)
       and given.from == result.divergence[stretch.first].elapsed
       and given.to == result.divergence[stretch.last].elapsed
   }
 
   found = findings.analysis
-  curve = found.divergence
+  measured = found.separation
+  curve = measured.curve
   ranking = found.ranking
   Export {
     verdict: found.verdict(),
@@ -129,17 +130,17 @@ fn Export.new(findings: Findings, interval: F64?) -> Export {
     delay: found.reconstruction.delay,
     window: found.reconstruction.window,
     dimension: found.reconstruction.dimension,
-    exponent: if found.estimate is :fitted(stretch) {
-      exponent_of(stretch, found, interval)
+    exponent: if measured.estimate is :fitted(stretch) {
+      exponent_of(stretch, measured, interval)
     } else {
       none
     },
-    no_exponent_because: if found.estimate is :withheld(reason) {
+    no_exponent_because: if measured.estimate is :withheld(reason) {
       reason_name(reason)
     } else {
       none
     },
-    min_stretch: found.criteria.min_length,
+    min_stretch: measured.criteria.min_length,
     divergence: List.filled_by(curve.levels.size, i => Level {
       elapsed: i * curve.stride,
       level: curve.levels[i],
@@ -159,14 +160,14 @@ fn Export.new(findings: Findings, interval: F64?) -> Export {
   }
 }
 
-fn exponent_of(stretch: Stretch, found: Analysis, interval: F64?) -> Exponent {
-  per_sample = stretch.exponent_per_sample(found.divergence)
+fn exponent_of(stretch: Stretch, measured: Separation, interval: F64?) -> Exponent {
+  per_sample = stretch.exponent_per_sample(measured.curve)
   Exponent {
     per_sample,
     per_time_unit: interval.map(time => per_sample / time),
-    from: stretch.first * found.divergence.stride,
-    to: stretch.last * found.divergence.stride,
-    given: if found.is_stretch_given { true } else { none },
+    from: stretch.first * measured.curve.stride,
+    to: stretch.last * measured.curve.stride,
+    given: if measured.is_stretch_given { true } else { none },
   }
 }
 

@@ -26,7 +26,8 @@ test "there's no exponent per unit of time without an interval" {
 }
 
 test "an exponent says if its stretch was given" {
-  found = Analysis { ..fixtures.thinned_analysis(), is_stretch_given: true }
+  var found = fixtures.thinned_analysis()
+  found.separation.is_stretch_given = true
   expect text(Findings { analysis: found }, none)
     .contains(`"exponent":{"per_sample":0.05,"from":10,"to":50,"given":true}`)
 }
@@ -48,6 +49,6 @@ test "a reason is exported by its name alone" {
     (Reason.given_stretch(:not_straight), "given_not_straight"),
   )
 
-  found = Analysis { ..fixtures.thinned_analysis(), estimate: :withheld(reason) }
+  found = fixtures.thinned_analysis(:withheld(reason))
   expect text(Findings { analysis: found }, none).contains("\"no_exponent_because\":\"{name}\",")
 }

@@ -3,14 +3,17 @@ import ./analysis { Analysis }
 import ./delay
 import ./dimension { Trial }
 import ./divergence { Curve }
-import ./exponent { Criteria, Stretch }
+import ./exponent { Criteria, Estimate, Stretch }
 import ./imitations { Segment }
 import ./ranking { Ranking }
 import ./reconstruction { Reconstruction }
+import ./separation { Separation }
 
 // This is for testing what's printed. Its curve is thinned and its numbers differ, so that one
 // can't stand in for another.
-pub fn thinned_analysis() -> Analysis {
+pub fn thinned_analysis(
+  estimate: Estimate = :fitted(Stretch { first: 1, last: 5, start_level: -5.0, slope: 0.5 }),
+) -> Analysis {
   Analysis {
     samples: 900,
     reconstruction: Reconstruction {
@@ -29,13 +32,15 @@ pub fn thinned_analysis() -> Analysis {
         ],
       },
     },
-    divergence: Curve {
-      stride: 10,
-      levels: [-6.5, -5.0, -4.5, -4.0, -3.5, -3.0],
-      unrelated_level: 0.3,
+    separation: Separation {
+      curve: Curve {
+        stride: 10,
+        levels: [-6.5, -5.0, -4.5, -4.0, -3.5, -3.0],
+        unrelated_level: 0.3,
+      },
+      criteria: Criteria { earliest: 8, min_length: 28 },
+      estimate,
     },
-    criteria: Criteria { earliest: 8, min_length: 28 },
-    estimate: :fitted(Stretch { first: 1, last: 5, start_level: -5.0, slope: 0.5 }),
     horizon: 6,
     seed: 42,
     ranking: ranking_among([0.9, 0.125, 0.8, 0.7]),

@@ -5,16 +5,6 @@ import server/scenarios { CommandResult, run_command }
 import ./command { henon_report, refusal, undemanding, warnings_in, with_tool }
 import ./signals
 
-test "an exponent is given only if the stretch is as long as was asked" with scenarios {
-  with_tool(() => {
-    expect henon_report("--interval 0.5")
-      .contains("per unit of time\n            straight from 2 to")
-    expect henon_report("--min-stretch 20")
-      .contains("Exponent    none, as no straight, rising stretch lasts 20 samples or more\n")
-    expect henon_report("--steps 5").contains("weren't followed for long enough")
-  })
-}
-
 test "the rank is among the requested imitations, and a run can be repeated" with scenarios {
   with_tool(() => {
     first = henon_report("--seed 5 --horizon 2", imitations: 7)

@@ -25,7 +25,10 @@ test "a noiseless map gets its exponent, however long it stays in each lobe" (
   set_time_limit(120s)
 
   samples = signals.holmes(start + length, map.gain, map.damping)[start..]
-  expect (analysis_of(samples).exponent_per_sample() else 0.0).is_near(map.rate, 0.15 * map.rate)
+  expect (analysis_of(samples).separation.exponent_per_sample() else 0.0).is_near(
+    map.rate,
+    0.15 * map.rate,
+  )
 }
 
 test "a map is recognized whatever dimension is asked for, and a given delay is kept" {

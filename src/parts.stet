@@ -123,5 +123,5 @@ pub fn Comparison.mean_exponent(self) -> MeanExponent? {
 fn Part.chaotic_exponent(self) -> F64? {
   :analyzed(found) = @answer else return none
   if found.analysis.verdict() != :consistent_with_chaos { return none }
-  found.analysis.exponent_per_sample()
+  found.analysis.separation.exponent_per_sample()
 }

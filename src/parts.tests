@@ -7,9 +7,9 @@ import ./report
 
 // The curve is thinned, so the exponent per sample is a tenth of the slope.
 fn fitted(slope: F64, beats_imitations: Bool = true) -> Answer {
+  stretch = Stretch { first: 1, last: 5, start_level: -5.0, slope }
   found = Analysis {
-    ..fixtures.thinned_analysis(),
-    estimate: :fitted(Stretch { first: 1, last: 5, start_level: -5.0, slope }),
+    ..fixtures.thinned_analysis(:fitted(stretch)),
     ranking: fixtures.ranking_among(List.filled(19, if beats_imitations { 0.9 } else { 0.1 })),
   }
 

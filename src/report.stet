@@ -10,6 +10,7 @@ import ./parts { Comparison, MeanExponent, Part }
 import ./plot
 import ./ranges { Range }
 import ./reconstruction { Reconstruction }
+import ./separation { Separation }
 import ./trend { Trend }
 import ./verdict { Verdict }
 import ./warnings { Warnings }
@@ -21,12 +22,12 @@ pub fn text(findings: Findings, interval: F64?) -> Text {
     samples_entry(found.samples, findings.range),
     findings.trend.map(removed => entry("Trend", [trend_line(removed)])) else "",
     reconstruction_entries(found.reconstruction),
-    entry("Exponent", exponent_lines(found, interval)),
+    entry("Exponent", exponent_lines(found.separation, interval)),
     entry("Prediction", prediction_lines(found, findings.segment())),
     entry("Rank", [rank_line(found)]),
     entry("Verdict", [conclusion(found.verdict()), "({grounds(found.verdict())})"]),
     warning_entries(findings.warned),
-    "\n" + plot.draw(found.divergence, found.estimate),
+    "\n" + plot.draw(found.separation.curve, found.separation.estimate),
   ].join("")
 }
 
@@ -56,7 +57,8 @@ fn part_entries(label: Str, part: Part) -> Text {
 }
 
 fn summary(found: Analysis) -> Text {
-  rate = found.exponent_per_sample().map(per_sample => "exponent {three_digits(per_sample)}")
+  rate = found.separation.exponent_per_sample()
+      .map(per_sample => "exponent {three_digits(per_sample)}")
     else "no exponent"
   chosen = found.reconstruction
   "delay {chosen.delay.samples}, dimension {chosen.dimension.coordinates}, {rate}, "
@@ -129,27 +131,26 @@ fn dimension_lines(choice: dimension.Choice) -> List<Text> {
   lines
 }
 
-fn exponent_lines(found: Analysis, interval: F64?) -> List<Text> {
-  match found.estimate {
+fn exponent_lines(measured: Separation, interval: F64?) -> List<Text> {
+  match measured.estimate {
     :withheld(reason) => [
       match reason {
         :neighbors_return(within) =>
           "none, as neighbors separate but come back together within {samples(within)}"
         :given_stretch(_) => "none, as the given stretch isn't a long enough, straight rise"
-        else =>
-          "none, as no straight, rising stretch lasts {samples(found.criteria.min_length)} or more"
+        else => "none, as no straight, rising stretch lasts {samples(measured.criteria.min_length)} or more"
       },
-      "({withholding_reason(reason, found.criteria)})",
+      "({withholding_reason(reason, measured.criteria)})",
     ]
     :fitted(stretch) => {
-      rate = stretch.exponent_per_sample(found.divergence)
+      rate = stretch.exponent_per_sample(measured.curve)
       var rates = "{three_digits(rate)} per sample"
       if interval is some(time) {
         rates.add(", or {three_digits(rate / time)} per unit of time")
       }
 
-      stride = found.divergence.stride
-      basis = if found.is_stretch_given { " (given)" } else { "" }
+      stride = measured.curve.stride
+      basis = if measured.is_stretch_given { " (given)" } else { "" }
       [
         rates,
         "straight from {stretch.first * stride} to {stretch.last * stride} samples{basis}, "

@@ -17,7 +17,7 @@ test "every number is reported, and times are in samples even if the curve is th
                 (it takes 19 imitations or more to reach p = 0.05)
     """
   expect text(Findings { analysis: found }, 0.25)
-    == "{expected}\n\n{plot.draw(found.divergence, found.estimate)}"
+    == "{expected}\n\n{plot.draw(found.separation.curve, found.separation.estimate)}"
 }
 
 test "an exponent that's withheld has a reason, and no rate" {
@@ -32,8 +32,8 @@ test "an exponent that's withheld has a reason, and no rate" {
     (exponent.Reason.no_straight_stretch, "neighbors separate, but not for long at a steady rate"),
   )
 
-  found = Analysis { ..fixtures.thinned_analysis(), estimate: :withheld(reason) }
-  expect exponent_lines(found, 0.25)
+  found = fixtures.thinned_analysis(:withheld(reason))
+  expect exponent_lines(found.separation, 0.25)
     == ["none, as no straight, rising stretch lasts 28 samples or more", "({words})"]
 }
 
@@ -57,8 +57,8 @@ test "a given stretch that doesn't qualify is told what's wrong with it" {
     ),
   )
 
-  found = Analysis { ..fixtures.thinned_analysis(), estimate: :withheld(:given_stretch(flaw)) }
-  expect exponent_lines(found, 0.25)
+  found = fixtures.thinned_analysis(:withheld(:given_stretch(flaw)))
+  expect exponent_lines(found.separation, 0.25)
     == ["none, as the given stretch isn't a long enough, straight rise", "({words})"]
 }
 
@@ -74,8 +74,7 @@ test "neither an exponent nor a good rank is called chaos by itself" {
     """)
 
   first = Analysis {
-    ..last,
-    estimate: :withheld(:no_separation),
+    ..fixtures.thinned_analysis(:withheld(:no_separation)),
     ranking: fixtures.ranking_among(List.filled(19, 0.9)),
   }
 

@@ -11,6 +11,8 @@ const max_fall = 1.5
 pub fn check(signal: Series, embedding: Embedding, reported: Curve, stretch: Stretch) -> Estimate {
   proved require can_follow(signal, embedding, (reported.levels.size - 1) * reported.stride)
 
+  claim every divergence.follow(_, used, _) returned _ { used == embedding }
+
   // There's no exponent if any two levels within a fifth of the series show a return, whichever
   // curves they're on. If that's too far to follow neighbors, the reported curve decides.
   claim if result is :fitted(kept) {

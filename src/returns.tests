@@ -52,25 +52,26 @@ fn repeating_wave(length: Size) -> List<F64> { signals.modulated(length, 1.3, 1.
 
 test "neighbors are checked for a fifth of the series, rounded up, whatever --steps is" {
   settings = Settings { dimension: 3, steps: each(20, 300), window: 4 }
-  expect analysis_of(repeating_wave(1001), settings).estimate == :withheld(:neighbors_return(201))
+  expect analysis_of(repeating_wave(1001), settings).separation.estimate
+    == :withheld(:neighbors_return(201))
 }
 
 test "the reported curve is checked if the window leaves no room to follow neighbors for a fifth" {
   wave = repeating_wave(1000)
   wide = Settings { dimension: 3, steps: 100, window: 399 }
-  expect analysis_of(wave, Settings { ..wide, window: 398 }).estimate
+  expect analysis_of(wave, Settings { ..wide, window: 398 }).separation.estimate
     == :withheld(:neighbors_return(200))
-  expect analysis_of(wave, wide).estimate == :withheld(:neighbors_return(100))
-  expect analysis_of(wave, Settings { ..wide, steps: 20 }).estimate is :fitted(_)
+  expect analysis_of(wave, wide).separation.estimate == :withheld(:neighbors_return(100))
+  expect analysis_of(wave, Settings { ..wide, steps: 20 }).separation.estimate is :fitted(_)
 }
 
 test "giving a modulated wave's stretch doesn't get it an exponent" {
   wave = repeating_wave(1000)
   settings = Settings { dimension: 3, steps: 20, window: 4 }
-  found = analysis_of(wave, settings)
-  :fitted(stretch) = exponent.estimate(found.divergence, found.criteria) else panic("no stretch")
+  found = analysis_of(wave, settings).separation
+  :fitted(stretch) = exponent.estimate(found.curve, found.criteria) else panic("no stretch")
   fit = Bounds { from: stretch.first, to: stretch.last }
-  expect analysis_of(wave, Settings { ..settings, fit }).estimate
+  expect analysis_of(wave, Settings { ..settings, fit }).separation.estimate
     == :withheld(:neighbors_return(200))
 }
 
@@ -88,10 +89,10 @@ test "a stretch gives an exponent just if neighbors don't return" (
   for _ in 0..4 {
     wave = signals.modulated(length, 1.0 + rng.float(), 1.0 + rng.float(), 0.05 + 0.1 * rng.float())
     settings = Settings { delay: 1, dimension: 3, steps: steps.map(n => n) }
-    found = analysis_of(wave, settings)
-    unchecked = exponent.estimate(found.divergence, found.criteria)
-    far = analysis_of(wave, Settings { ..settings, steps: (length + 4) / 5 }).divergence
-    near = found.divergence.levels.first_items(far.levels.size)
+    found = analysis_of(wave, settings).separation
+    unchecked = exponent.estimate(found.curve, found.criteria)
+    far = analysis_of(wave, Settings { ..settings, steps: (length + 4) / 5 }).separation.curve
+    near = found.curve.levels.first_items(far.levels.size)
     if unchecked is :fitted(stretch) and largest_fall([far.levels[..], near], stretch.first) > 1.5 {
       expect found.estimate is :withheld(_)
     } else {
@@ -117,7 +118,7 @@ fn largest_fall(curves: [[F64]], first: Int) -> F64 {
 }
 
 test "the Rössler system isn't taken for a modulated wave, and gets its exponent within 25%" {
-  rate = analysis_of(signals.rossler(2000)).exponent_per_sample() else 0.0
+  rate = analysis_of(signals.rossler(2000)).separation.exponent_per_sample() else 0.0
   expect (rate / 0.3).is_near(0.071, 0.018)
 }
 
