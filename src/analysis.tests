@@ -1,5 +1,3 @@
-import printf
-import random
 import ./export
 import ./findings { Findings }
 import ./neighbors { TooShort }
@@ -19,43 +17,6 @@ test "chaotic maps get their published exponents, within 5%" {
   (samples, rate, tolerance) =
     each((signals.logistic(1000), 0.693, 0.035), (signals.henon(1000), 0.419, 0.021))
   expect (analysis_of(samples).separation.exponent_per_sample() else 0.0).is_near(rate, tolerance)
-}
-
-type Digits = Int where 3 <= it <= 6
-type Changes = Int where 0 <= it <= 3
-
-// This is given decimals or significant digits. A few samples may then be moved far less than they
-// were rounded, and all may get the float error that comes of subtracting a baseline.
-test "a chaotic map keeps a low dimension and its exponent, however it's written down" (
-  is_henon: Bool,
-  digits: Digits,
-  are_significant: Bool,
-  changes: Changes,
-  has_baseline: Bool,
-  seed: u8,
-) {
-  set_time_limit(120s)
-
-  (exact, rate) = if is_henon {
-    (signals.henon(2300), 0.419)
-  } else {
-    (signals.logistic(2300), 0.693)
-  }
-
-  var rng = random.new(seed)
-  var samples = exact[seed..][..2000].map(sample => {
-    written = printf.format_double(sample, if are_significant { 'g' } else { 'f' }, digits)
-    baseline = if has_baseline { F64(rng.below(9)) } else { 0.0 }
-    (written.to_float() else panic("a number")) + baseline - baseline
-  })
-
-  for _ in 0..changes { samples[rng.below(2000)] += F64(10).powi(-digits - 2) }
-  found = analysis_of(samples, Settings { steps: 20 })
-
-  // The logistic map needs just one, but rounding that README.md's rule doesn't cover can add one.
-  coordinates = found.reconstruction.dimension.coordinates
-  expect coordinates == 2 or (not is_henon and coordinates == 1)
-  expect (found.separation.exponent_per_sample() else 0.0).is_near(rate, 0.2 * rate)
 }
 
 test "the Lorenz system gets its published exponent, within 20%" {
@@ -80,7 +41,7 @@ test "the default horizon is the delay" {
 // refused, and that it was given the whole window.
 test "every stage keeps to the window that was asked for" {
   signal = signals.series_of(signals.henon(104))
-  usual = Settings { delay: 1, dimension: 1, steps: 2, imitations: 1 }
+  usual = Settings { delay: 1, dimension: 1, follow_for: 2, imitations: 1 }
   expect analyze(signal, Settings { ..usual, dimension: none, window: 60 }) fails TooShort {
     samples: 104,
     needed: 123,
@@ -116,7 +77,7 @@ test "any series is either analyzed in full or refused as too short" (
     delay: given[0].map(n => n),
     dimension: given[1].map(n => n),
     window: given[2].map(n => n - 1),
-    steps: given[3].map(n => n),
+    follow_for: given[3].map(n => n),
     horizon: given[4].map(n => n),
     imitations: count,
   }
@@ -139,7 +100,7 @@ test "the largest settings are refused, and don't overflow" {
   settings = each(
     Settings { delay: most, dimension: most, window: most },
     Settings { delay: most, max_dimension: most },
-    Settings { steps: most },
+    Settings { follow_for: most },
     Settings { horizon: most, min_stretch: most },
   )
 

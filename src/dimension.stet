@@ -2,6 +2,7 @@
 // Abarbanel). A neighbor is false if one more coordinate pulls it away.
 import parallel
 import ./neighbors { Embedding, Index, TooShort }
+import ./rounding
 import ./series { Series }
 
 pub type Basis = few_false_neighbors | fewest_false_neighbors | given
@@ -51,18 +52,18 @@ pub fn false_share(signal: Series, embedding: Embedding) -> F64 {
 
   index = Index(signal.values, embedding, embedding.delay, 1)
   next = embedding.span() + embedding.delay
-  resolutions = embedding.largest_coordinates(signal.resolutions)
+  rounding_steps = rounding.steps_of_points(signal.rounding_steps, embedding)
   verdicts = parallel.filled_by(index.point_count(), time => {
     neighbor = index.nearest(time)[0]
     jump = (signal.values[time + next] - signal.values[neighbor.time + next]).abs()
-    resolution = max(resolutions[time], resolutions[neighbor.time])
-    is_false(neighbor.squared_distance.sqrt(), jump, resolution)
+    rounding_step = max(rounding_steps[time], rounding_steps[neighbor.time])
+    is_false(neighbor.squared_distance.sqrt(), jump, rounding_step)
   })
 
   F64(verdicts.count(verdict => verdict)) / F64(verdicts.size)
 }
 
-// Without the resolution, points that were rounded to one place would be false at any jump.
-fn is_false(distance: F64, jump: F64, resolution: F64) -> Bool {
-  jump > max_stretching * max(distance, resolution) or distance.hypot(jump) > max_distance
+// Without the rounding step, points that were rounded to one place would be false at any jump.
+fn is_false(distance: F64, jump: F64, rounding_step: F64) -> Bool {
+  jump > max_stretching * max(distance, rounding_step) or distance.hypot(jump) > max_distance
 }

@@ -4,6 +4,7 @@
 import parallel
 import random
 import ./neighbors { Embedding, Index }
+import ./rounding
 import ./series { Series }
 
 // Levels are means of the natural logarithm of a distance, in standard deviations.
@@ -18,25 +19,25 @@ pub fn Curve.duration(self) -> Int { (@levels.size - 1) * @stride }
 
 const max_intervals = 400
 
-// Follows the pairs for up to `steps` samples. The same pairs make up every level, so that the
+// Follows the pairs for up to `follow_for` samples. The same pairs make up every level, so that the
 // curve can't bend just because some of them have run off the end of the series.
-pub fn follow(signal: Series, embedding: Embedding, steps: Int) -> Curve {
-  require steps >= 1
+pub fn follow(signal: Series, embedding: Embedding, follow_for: Int) -> Curve {
+  require follow_for >= 1
 
   claim before Index.new(_, used, _, _) { used == embedding }
-  claim succeeds == (signal.values.size - embedding.span() - steps > 2 * embedding.window + 1)
-  claim if succeeds { (result.levels.size - 1) * result.stride <= steps }
+  claim succeeds == (signal.values.size - embedding.span() - follow_for > 2 * embedding.window + 1)
+  claim if succeeds { (result.levels.size - 1) * result.stride <= follow_for }
 
-  index = Index(signal.values, embedding, steps, 1)
+  index = Index(signal.values, embedding, follow_for, 1)
   count = index.point_count()
   partners = parallel.filled_by(count, time => index.nearest(time)[0].time)
-  stride = steps.ceil_div(max_intervals)
-  resolutions = embedding.largest_coordinates(signal.resolutions)
-  levels = parallel.filled_by(steps / stride + 1, i => {
-    level(signal.values, resolutions, embedding, partners, i * stride)
+  stride = follow_for.ceil_div(max_intervals)
+  rounding_steps = rounding.steps_of_points(signal.rounding_steps, embedding)
+  levels = parallel.filled_by(follow_for / stride + 1, i => {
+    level(signal.values, rounding_steps, embedding, partners, i * stride)
   })
 
-  unrelated_level = level(signal.values, resolutions, embedding, shuffled_times(count), 0)
+  unrelated_level = level(signal.values, rounding_steps, embedding, shuffled_times(count), 0)
   Curve { stride, levels, unrelated_level }
 }
 
@@ -46,10 +47,10 @@ fn shuffled_times(count: Size) -> List<Int> {
   times
 }
 
-// There's a resolution for each point, and a pair is taken to be at least the coarser one apart.
+// There's a rounding step for each point, and a pair counts as at least the larger one apart.
 fn level(
   values: [F64],
-  resolutions: [F64],
+  rounding_steps: [F64],
   embedding: Embedding,
   partners: [Int],
   elapsed: Int,
@@ -57,7 +58,7 @@ fn level(
   var sum = 0.0
   for time, partner in partners {
     squared = embedding.squared_distance(values, time + elapsed, partner + elapsed)
-    least = max(resolutions[time + elapsed], resolutions[partner + elapsed])
+    least = max(rounding_steps[time + elapsed], rounding_steps[partner + elapsed])
     sum += max(squared, least * least).ln() / 2.0
   }
 

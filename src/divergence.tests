@@ -1,22 +1,22 @@
 import ./plain { Setup }
 import ./signals
 
-fn curve_for(samples: [F64], delay: Int, dimension: Int, steps: Int) -> Curve {
+fn curve_for(samples: [F64], delay: Int, dimension: Int, follow_for: Int) -> Curve {
   embedding = Embedding { delay, dimension, window: 4 * delay }
-  follow(signals.series_of(samples), embedding, steps) catch _ { panic("too short") }
+  follow(signals.series_of(samples), embedding, follow_for) catch _ { panic("too short") }
 }
 
-test "the logistic map's neighbors double their distance at each step, until they're unrelated" {
+test "the logistic map's neighbors double their distance at each sample, until they're unrelated" {
   curve = curve_for(signals.logistic(1000), 1, 1, 20)
   expect (curve.stride, curve.levels.size) == (1, 21)
-  for step in 0..5 {
-    expect (curve.levels[step + 1] - curve.levels[step]).is_near(0.693, 0.03)
+  for elapsed in 0..5 {
+    expect (curve.levels[elapsed + 1] - curve.levels[elapsed]).is_near(0.693, 0.03)
   }
 
   expect curve.levels[20].is_near(curve.unrelated_level, 0.2)
 }
 
-test "white noise's neighbors are unrelated after one step" {
+test "white noise's neighbors are unrelated after one sample" {
   curve = curve_for(signals.noise(1000, 0.0, 1), 1, 1, 5)
   expect curve.levels[1].is_near(curve.unrelated_level, 0.2)
 }
@@ -43,14 +43,16 @@ test "the curve is what a search of all pairs gives" (setup: Setup) {
   var sums = List.filled(setup.ahead + 1, 0.0)
   for time in 0..points {
     other = setup.neighbors_of(signal.values, points, time)[0]
-    for step, edit sum in sums {
-      sum += setup.counted_distance(signal, time + step, other + step).ln()
+    for elapsed, edit sum in sums {
+      sum += setup.counted_distance(signal, time + elapsed, other + elapsed).ln()
     }
   }
 
   curve = follow(signal, setup.embedding(), setup.ahead)
   expect curve.levels.size == sums.size
-  for step, sum in sums { expect curve.levels[step].is_near(sum / F64(points), 1e-9) }
+  for elapsed, sum in sums {
+    expect curve.levels[elapsed].is_near(sum / F64(points), 1e-9)
+  }
 }
 
 test "unrelated points of a two-level signal coincide half the time" {

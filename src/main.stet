@@ -45,7 +45,7 @@ fn Options.settings(self) -> Settings {
     dimension: @dimension,
     max_dimension: @max_dimension,
     window: @window,
-    steps: @steps,
+    follow_for: @steps,
     min_stretch: @min_stretch,
     fit: @fit,
     horizon: @horizon,
@@ -96,7 +96,7 @@ spec fn has_options(settings: Settings, options: Options) -> Bool {
     and settings.dimension == options.dimension
     and settings.max_dimension == options.max_dimension
     and settings.window == options.window
-    and settings.steps == options.steps
+    and settings.follow_for == options.steps
     and settings.min_stretch == options.min_stretch
     and settings.fit == options.fit
     and settings.horizon == options.horizon

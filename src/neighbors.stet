@@ -26,15 +26,6 @@ pub fn Embedding.squared_distance(self, values: [F64], first: Int, second: Int) 
   sum
 }
 
-// Returns the largest coordinate of each point.
-pub fn Embedding.largest_coordinates(self, values: [F64]) -> List<F64> {
-  List.filled_by(values.size - @span(), time => {
-    var largest = values[time]
-    for axis in 1..@dimension { largest = max(largest, values[time + axis * @delay]) }
-    largest
-  })
-}
-
 pub data Neighbor { time: Int, squared_distance: F64 }
 pub data TooShort { samples: Int, needed: Int }
 

@@ -9,8 +9,8 @@ type Window = Int where 0 <= it <= 12
 // These all fit in 60 samples.
 pub data Setup { delay: Few, dimension: Few, window: Window, ahead: Few, seed: u8 }
 
-// If it's rounded, some samples have their own steps. Removing a trend then keeps any two neighbors
-// from being equally near, when either could be taken.
+// If it's rounded, some samples have their own rounding steps. Removing a trend then keeps any two
+// neighbors from being equally near, when either could be taken.
 pub fn Setup.signal(self, is_rounded: Bool) -> Series {
   exact = signals.noise(60, 0.9, @seed)
   if not is_rounded { return signals.series_of(exact) }
@@ -22,7 +22,7 @@ pub fn Setup.counted_distance(self, signal: Series, first: Int, second: Int) -> 
   var counted = @distance(signal.values, first, second)
   for time in [first, second] {
     for axis in 0..@dimension {
-      counted = max(counted, signal.resolutions[time + axis * @delay])
+      counted = max(counted, signal.rounding_steps[time + axis * @delay])
     }
   }
 

@@ -20,10 +20,10 @@ pub fn check(signal: Series, embedding: Embedding, reported: Curve, stretch: Str
     end = (signal.values.size + 4) / 5
     identical(kept, stretch)
       and if can_follow(signal, embedding, end) {
-        any divergence.follow(followed, used, used_steps) returned far {
+        any divergence.follow(followed, used, time) returned far {
           identical(followed, signal)
             and used == embedding
-            and used_steps == end
+            and time == end
             and (far.levels.size - 1) * far.stride <= end
             and not shows_return([far, reported], start, end)
         }

@@ -51,23 +51,23 @@ test return_across {
 fn repeating_wave(length: Size) -> List<F64> { signals.modulated(length, 1.3, 1.0, 0.09) }
 
 test "neighbors are checked for a fifth of the series, rounded up, whatever --steps is" {
-  settings = Settings { dimension: 3, steps: each(20, 300), window: 4 }
+  settings = Settings { dimension: 3, follow_for: each(20, 300), window: 4 }
   expect analysis_of(repeating_wave(1001), settings).separation.estimate
     == :withheld(:neighbors_return(201))
 }
 
 test "the reported curve is checked if the window leaves no room to follow neighbors for a fifth" {
   wave = repeating_wave(1000)
-  wide = Settings { dimension: 3, steps: 100, window: 399 }
+  wide = Settings { dimension: 3, follow_for: 100, window: 399 }
   expect analysis_of(wave, Settings { ..wide, window: 398 }).separation.estimate
     == :withheld(:neighbors_return(200))
   expect analysis_of(wave, wide).separation.estimate == :withheld(:neighbors_return(100))
-  expect analysis_of(wave, Settings { ..wide, steps: 20 }).separation.estimate is :fitted(_)
+  expect analysis_of(wave, Settings { ..wide, follow_for: 20 }).separation.estimate is :fitted(_)
 }
 
 test "giving a modulated wave's stretch doesn't get it an exponent" {
   wave = repeating_wave(1000)
-  settings = Settings { dimension: 3, steps: 20, window: 4 }
+  settings = Settings { dimension: 3, follow_for: 20, window: 4 }
   found = analysis_of(wave, settings).separation
   :fitted(stretch) = exponent.estimate(found.curve, found.criteria) else panic("no stretch")
   fit = Bounds { from: stretch.first, to: stretch.last }
@@ -76,11 +76,11 @@ test "giving a modulated wave's stretch doesn't get it an exponent" {
 }
 
 type Samples = Int where 300 <= it <= 900
-type Steps = Int where 10 <= it <= 200
+type FollowFor = Int where 10 <= it <= 200
 
 test "a stretch gives an exponent just if neighbors don't return" (
   length: Samples,
-  steps: Steps?,
+  follow_for: FollowFor?,
   seed: u16,
 ) {
   set_time_limit(120s)
@@ -88,10 +88,10 @@ test "a stretch gives an exponent just if neighbors don't return" (
   var rng = random.new(seed)
   for _ in 0..4 {
     wave = signals.modulated(length, 1.0 + rng.float(), 1.0 + rng.float(), 0.05 + 0.1 * rng.float())
-    settings = Settings { delay: 1, dimension: 3, steps: steps.map(n => n) }
+    settings = Settings { delay: 1, dimension: 3, follow_for: follow_for.map(n => n) }
     found = analysis_of(wave, settings).separation
     unchecked = exponent.estimate(found.curve, found.criteria)
-    far = analysis_of(wave, Settings { ..settings, steps: (length + 4) / 5 }).separation.curve
+    far = analysis_of(wave, Settings { ..settings, follow_for: (length + 4) / 5 }).separation.curve
     near = found.curve.levels.first_items(far.levels.size)
     if unchecked is :fitted(stretch) and largest_fall([far.levels[..], near], stretch.first) > 1.5 {
       expect found.estimate is :withheld(_)

@@ -21,11 +21,11 @@ pub fn Separation.exponent_per_sample(self) -> F64? {
 
 pub fn measure(signal: Series, embedding: Embedding, settings: Settings) -> Separation {
   claim if succeeds {
-    any divergence.follow(followed, used, used_steps) returned made {
+    any divergence.follow(followed, used, time) returned made {
       identical(made, result.curve)
         and identical(followed, signal)
         and used == embedding
-        and used_steps == (settings.steps else used_steps)
+        and time == (settings.follow_for else time)
     }
   }
 
@@ -64,8 +64,8 @@ pub fn measure(signal: Series, embedding: Embedding, settings: Settings) -> Sepa
       }
   }
 
-  steps: Int = settings.steps else min(100 * embedding.delay, signal.fifth())
-  curve = divergence.follow(signal, embedding, steps)
+  follow_for: Int = settings.follow_for else min(100 * embedding.delay, signal.fifth())
+  curve = divergence.follow(signal, embedding, follow_for)
   criteria = Criteria {
     earliest: embedding.span() + 1,
     min_length: settings.min_stretch else (4 * embedding.delay),

@@ -21,9 +21,9 @@ test "neighbors are followed for 100 delays or a fifth of the series, whichever 
 }
 
 test "a clean map isn't blamed for having no exponent if --steps left no room for one" {
-  settings = each(Settings { dimension: 5, steps: 10 }, Settings { steps: 2000 })
+  settings = each(Settings { dimension: 5, follow_for: 10 }, Settings { follow_for: 2000 })
   samples = signals.henon(5000)
-  expect analysis_of(samples, Settings { ..settings, steps: none }).separation.estimate
+  expect analysis_of(samples, Settings { ..settings, follow_for: none }).separation.estimate
     is :fitted(_)
   expect report.text(Findings { analysis: analysis_of(samples, settings) }, none)
     .contains("--steps")

@@ -1,68 +1,41 @@
-import random
+import ./signals
 
-type Spread = Int where 2 <= it <= 20_000
+test "units and offset make no difference, however extreme" {
+  (low, high) = each((0.0, 1.0), (-1.7e308, 1.7e308), (0.0, 5e-324), (1e15, 1e15 + 0.125))
+  expect Series([low, high, high, low]).values == [-1.0, 1.0, 1.0, -1.0]
+}
 
-// The rule is worked out in whole counts, which thin out as they grow. Depending on the spread,
-// anything from none to all of them repeat.
-test "a value that repeats has its own step, if over 1% do" (
-  spread: Spread,
-  has_float_error: Bool,
-  detrend: Degree?,
-  seed: u16,
-) {
-  var rng = random.new(seed)
-  counts = List.filled_by(150, at => 7 * rng.below(spread) * (1 + at / 50) + Int(at == 0))
-  different = Set.of(counts).keys()
-  repeated = different.filter(count => counts.count(other => other == count) > 1)
-  samples = counts.map(
-    count => F64(count) + (if has_float_error { 1e-10 * F64(spread) * rng.float() } else { 0.0 })
-  )
-
-  smallest = samples.map(sample => gap_from(sample, samples)).min() else panic("there are samples")
-  var unit = deviation_of(samples)
-  if detrend is some(degree) {
-    unit *= deviation_of(trend.remove(standardized(samples), degree).0)
-  }
-
-  for at, resolution in Series(samples, detrend).resolutions {
-    has_own = repeated.has(counts[at]) and F64(repeated.size) / F64(different.size) > 0.01
-    step = if has_own {
-      gap_from(F64(counts[at]), counts.map(count => F64(count)))
-    } else {
-      smallest
-    }
-
-    expect resolution.is_near((step / unit).clamp(1e-9, 0.05), 1e-10)
+test "what's left of a trend is standardized, in any unit" {
+  unit = each(1.0, 1e-300, 1e305)
+  signal = Series(signals.ramp_with_pattern(unit, 50.0 * unit), 1)
+  for i, value in signals.ramp_with_pattern(0.0, 1.0) {
+    expect signal.values[i].is_near(value, 1e-12)
   }
 }
 
-fn gap_from(sample: F64, samples: [F64]) -> F64 {
-  gaps = samples.map(other => (other - sample).abs()).filter(gap => gap > 0.0)
-  gaps.min() else panic("the samples vary")
+// The ramp's standard deviation is 115.47.
+test "a trend has to leave a billionth of the standard deviation" {
+  expect Series(signals.ramp_with_pattern(1.0, 1.15e-7), 1) fails :only_a_trend
+  expect Series(signals.ramp_with_pattern(1.0, 1.16e-7), 1).trend is not none
 }
 
-fn deviation_of(samples: [F64]) -> F64 {
-  mean = math.exact_sum(samples) / F64(samples.size)
-  (math.sum_of(samples, sample => (sample - mean).powi(2)) / F64(samples.size)).sqrt()
+test "a large offset doesn't hide that the samples are nothing but a trend" {
+  power = each(-2, -300, 290)
+  times =
+    List.filled_by(300, i => "{170_000_000_000 + i}e{power}".to_float() else panic("a number"))
+  expect Series(times, 1) fails :only_a_trend
 }
 
-// Returns the step of a 0 that's followed by these values, and then by 2, 3, 4… up to `last`.
-fn step_of_zero(near: [F64], last: Size) -> F64 {
-  rounding_steps([0.0] + near + List.filled_by(last - 1, at => F64(at + 2)))[0]
+test "samples of very different sizes can be detrended" {
+  small = each(1e-18, 1e-19, 5e-324)
+  signal = Series([0.12345678901234568, small, small, 0.12345678901234568, 9.0, -9.0], 1)
+  expect signal.values.all(value => value.is_finite())
 }
 
-test "one value that repeats is enough among 99 different values, and not among 100" {
-  expect step_of_zero([0.0], 99) == 2.0
-  expect step_of_zero([0.0], 100) == 1.0
+test "samples that a polynomial can pass through are nothing but a trend" {
+  expect Series([3.0, 1.0, 4.0, 1.0, 5.0, 9.0][..each(2..=6)], 5) fails :only_a_trend
 }
 
-test "samples have the same value if gaps of at most a billionth link them" {
-  expect step_of_zero([-1e-9], 9) == 2.0
-  expect step_of_zero([-1.1e-9], 9) == 1.1e-9
-  expect step_of_zero([-1e-9, -2e-9], 9) == 2.0
-}
-
-test "the nearest other value may be on either side, and needn't repeat" {
-  expect step_of_zero([0.0, -1.5], 9) == 1.5
-  expect step_of_zero([0.0, -2.5], 9) == 2.0
-}
+expect Series([2.5, 2.5], 1) fails :constant
+expect Series([]) fails :empty
+expect Series([2.5, 2.5]) fails :constant

@@ -11,7 +11,7 @@ pub data Settings {
   dimension: Count? = none,
   max_dimension: Count = 10,
   window: CountOrZero? = none,
-  steps: Count? = none,
+  follow_for: Count? = none,  // This is `--steps`: how long neighbors are followed.
   min_stretch: Count? = none,
   fit: Bounds? = none,
   horizon: Count? = none,

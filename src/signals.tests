@@ -83,6 +83,11 @@ pub fn rossler(length: Size) -> List<F64> {
   })
 }
 
+// A ramp with this slope, plus a pattern that no line fits, whose standard deviation is `size`.
+pub fn ramp_with_pattern(slope: F64, size: F64) -> List<F64> {
+  List.filled_by(400, i => slope * F64(i) + size * [1.0, -1.0, -1.0, 1.0][i % 4])
+}
+
 // Holds the samples from `first` to `last`, counting from 1, at the first one's value.
 pub fn stuck(take values: List<F64>, first: Int, last: Int) -> List<F64> {
   held = values[first - 1]
