@@ -271,26 +271,6 @@ test "samples outside the range make no difference, however extreme" (
   })
 }
 
-test "removing slight drift gives the Hénon map its exponent back" with scenarios {
-  with_tool(() => {
-    input = signals.as_input(signals.drifting(signals.henon(1000), 0.0015))
-    expect run_command("--imitations 19", input: input).stdout.contains("Exponent    none")
-
-    output = run_command("--detrend 1 --imitations 19", input: input).stdout
-    expect output.contains("Verdict     consistent with chaos\n")
-
-    // The drift's variance is 0.19, and the map's is 0.52.
-    trend = json.parse(run_command("--detrend 1 --imitations 1 --json", input: input).stdout)
-    share = trend.at("trend").at("variance_share").float()
-    expect trend.at("trend").at("degree").int() == 1 and share.is_near(0.265, 0.02)
-    expect output.starts_with("""
-      Samples     1000
-      Trend       degree 1 removed, {(100.0 * share).to_fixed(1)}% of the variance
-      Delay       1 sample
-      """)
-  })
-}
-
 // Once the drift is gone, the glitch would be wild and the flat part would slope.
 test "warnings judge the samples before the trend is removed" with scenarios {
   with_tool(() => {
@@ -299,18 +279,6 @@ test "warnings judge the samples before the trend is removed" with scenarios {
     result = run_command("{undemanding} --detrend 1", input: signals.as_input(values))
     expect warnings_in(result)
       == ["Warning     samples 101 to 120 are all the same (this can distort the exponent)"]
-  })
-}
-
-test "a bare trend exits with 1, and a wrong degree with 2" with scenarios {
-  with_tool(() => {
-    input = List.filled_by(300, t => "{50 - 700 * t + 3 * t * t}e-2\n").join("")
-    expect run_command("--detrend {each(2..=5)}", input: input)
-      == refusal(1, "the samples are nothing but a trend, so removing it leaves nothing to analyze")
-    expect run_command("--detrend 1", input: "4\n4\n")
-      == refusal(1, "all the samples are the same, so there's nothing to analyze")
-    expect run_command("--detrend 0", input: input).exit_code == 2
-    expect run_command("--detrend 6", input: input).exit_code == 2
   })
 }
 

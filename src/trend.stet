@@ -1,10 +1,44 @@
 // Removes drift, by subtracting the least-squares polynomial in time.
 import math
+import ./scaling
 
 pub type Degree = Int where 1 <= it <= 5
 
 // What was removed. Its share of the variance is from 0 to 1.
 pub data Trend { degree: Int, variance_share: F64 }
+
+pub data Detrended {
+  before: List<F64>,  // The standardized samples, with their trend.
+  after: List<F64>,   // What's left, standardized again.
+  deviation: F64,     // The standard deviation of what's left, as a share of that before.
+  removed: Trend,
+}
+
+// Removing a trend has to leave this much of the standard deviation.
+const least_left = 1e-9
+
+// Returns none if the samples are nothing but a trend. They have to be finite, and to vary.
+pub fn detrend(samples: [F64], degree: Degree) -> Detrended? {
+  before = scaling.standardized(without_offset(samples))
+  (left, removed) = remove(before, degree)
+  deviation = scaling.root_mean_square(left)
+  if deviation < least_left { return none }
+  Detrended { before, after: scaling.standardized(left), deviation, removed }
+}
+
+// Measures from the first sample in decimal, in units of the last digit. A float rounds a sample
+// such as 1700000000.01, and that error would pass for a signal once the trend is gone.
+fn without_offset(samples: [F64]) -> List<F64> {
+  decimals = samples.map(sample => sample.decimal_digits() else panic("samples are finite"))
+  var unit = decimals[0].1
+  for (_, power) in decimals { unit = min(unit, power) }
+
+  // These could overflow, but they differ too much in size to share an offset.
+  if decimals.any(((_, power)) => power - unit > 18) { return copy samples }
+
+  counts = decimals.map(((digits, power)) => i128(digits) * i128(Int(10).pow(power - unit)))
+  counts.map(count => F64(count - counts[0]))
+}
 
 // Returns what's left, and what was removed. The values have to be standardized.
 //
