@@ -6,6 +6,10 @@ import ./signals
 // With these, a dozen samples are enough for a report.
 pub const undemanding = "--delay 1 --dimension 1 --window 0 --imitations 1"
 
+// These make short recordings, and the samples on either side of a range.
+pub type FewSamples = Int where 20 <= it <= 130
+pub type Margin = Int where 0 <= it <= 30
+
 pub fn with_tool(scene: fn()) { scenarios.run(main.main, autostart: false, files: [], scene) }
 
 pub fn refusal(exit_code: u8, message: Str) -> CommandResult {

@@ -2,7 +2,7 @@
 import json
 import random
 import server/scenarios { CommandResult, run_command }
-import ./command { henon_report, refusal, undemanding, warnings_in, with_tool }
+import ./command { FewSamples, Margin, henon_report, refusal, undemanding, warnings_in, with_tool }
 import ./signals
 
 test "the rank is among the requested imitations, and a run can be repeated" with scenarios {
@@ -38,139 +38,6 @@ test "JSON has a reason in place of an exponent that's withheld" with scenarios 
     output = henon_report("--json --min-stretch 20")
     expect output.contains(`"no_exponent_because":"no_straight_stretch"`)
     expect not output.contains(`"exponent"`)
-  })
-}
-
-test "a glitch is analyzed, with a warning" with scenarios {
-  with_tool(() => {
-    var values = signals.henon(1000)
-    values[499] = -9999.0
-    result = run_command("--imitations 19", input: signals.as_input(values))
-    expect warnings_in(result)
-      == ["Warning     wild samples: 1, the first at sample 500 (they can ruin the rank)"]
-    expect result.stdout.contains("Samples     1000\n") and not result.stdout.contains(" 1 of 20 ")
-  })
-}
-
-test "a stuck sensor is analyzed, with a warning" with scenarios {
-  with_tool(() => {
-    input = signals.as_input(signals.stuck(signals.henon(1000), 301, 350))
-    result = run_command("--imitations 19", input: input)
-    expect warnings_in(result)
-      == ["Warning     samples 301 to 350 are all the same (this can distort the exponent)"]
-    expect result.stdout.contains("Verdict     consistent with chaos\n")
-  })
-}
-
-test "warnings number samples and not lines, and wild samples come first" with scenarios {
-  with_tool(() => {
-    var counts =
-      signals.stuck(signals.henon(1000), 101, 160).map(value => (10000.0 * value).round())
-    (counts[600], counts[700]) = (200000.0, -200000.0)
-    var input = "time,counts\n# a comment\n"
-    for time, count in counts { input.add("{time},{count}\n") }
-    expect warnings_in(run_command("--skip 1 --column 2 --imitations 19", input: input)) == [
-      "Warning     wild samples: 2, the first at sample 601 (they can ruin the rank)",
-      "Warning     samples 101 to 160 are all the same (this can distort the exponent)",
-    ]
-  })
-}
-
-test "faults that fall just short of a rule get no warning" with scenarios {
-  with_tool(() => {
-    var counts =
-      signals.stuck(signals.henon(1000), 301, 349).map(value => (10000.0 * value).round())
-
-    // The glitches are put beyond the rest first, so that moving them won't change the range.
-    (counts[600], counts[700]) = (20000.0, -20000.0)
-    (low, high) = (counts.sorted_by(count => count)[50], counts.sorted_by(count => count)[949])
-    (counts[600], counts[700]) = (high + 5.0 * (high - low), low - 5.0 * (high - low))
-    values = each(counts, signals.stuck(signals.henon(200), 51, 69))
-    expect warnings_in(run_command("--imitations 19", input: signals.as_input(values))) == []
-  })
-}
-
-type Length = Int where 20 <= it <= 130
-
-// The rule is worked out in whole counts, which are then written in some unit. There are so few
-// values that the range often has no width, and a sample is often right on the limit.
-test "a sample is called wild just if it's far outside the range, in any unit" (
-  length: Length,
-  seed: u16,
-) with scenarios {
-  var rng = random.new(seed)
-  (base, levels) = (rng.below(201) - 100, 1 + rng.below(4))
-  var counts = List.filled_by(length, _ => base + rng.below(levels))
-  for _ in 0..1 + rng.below(8) { counts[rng.below(length)] = base + rng.below(41) - 20 }
-
-  if counts.min() == counts.max() { return }  // That's refused.
-
-  rest = counts.sorted()[length / 20..length - length / 20]
-  (low, high) = (rest[0], rest[rest.size - 1])
-  wild = List
-    .filled_by(length, at => at + 1)
-    .filter(number => max(low - counts[number - 1], counts[number - 1] - high) > 5 * (high - low))
-
-  power = each(0, -1, -320, 306)
-  input = counts.map(count => "{count}e{power}\n").join("")
-  with_tool(() => {
-    printed = warnings_in(run_command(undemanding, input: input))
-    exported = run_command("{undemanding} --json", input: input).stdout
-    if wild.first() is some(first) {
-      expect printed.first()
-        == "Warning     wild samples: {wild.size}, the first at sample {first} (they can ruin the rank)"
-      expect exported.contains("\"wild_samples\":\{\"count\":{wild.size},\"first\":{first}}")
-    } else {
-      expect not printed.join("").contains("wild") and not exported.contains("wild")
-    }
-  })
-}
-
-type LongerLength = Int where 60 <= it <= 1000
-
-// The runs are near both limits, and often tie or lie at an end of the series.
-test "flat parts are reported just if together they hold a twentieth of the samples" (
-  length: LongerLength,
-  seed: u16,
-) with scenarios {
-  var rng = random.new(seed), values = signals.henon(length)
-  for _ in 0..rng.below(4) {
-    size = 18 + rng.below(8)
-    first = [1, length - size + 1, 1 + rng.below(length - size)][rng.below(3)]
-    values = signals.stuck(values, first, first + size - 1)
-  }
-
-  var start = 0, longest = 0, count = 0, held = 0
-  for at in 0..length {
-    size = values[at..].find_where(value => value != values[at]) else (length - at)
-    if size > longest { (start, longest) = (at, size) }
-    if size >= 20 and (at == 0 or values[at - 1] != values[at]) {
-      (count, held) = (count + 1, held + size)
-    }
-  }
-
-  if longest == length { return }  // That's refused.
-
-  input = signals.as_input(values)
-  with_tool(() => {
-    printed = warnings_in(run_command(undemanding, input: input))
-    exported = run_command("{undemanding} --json", input: input).stdout
-    if F64(held) >= F64(length) / 20.0 {
-      (from, to) = (start + 1, start + longest)
-      words = if count == 1 {
-        "samples {from} to {to} are all the same (this can distort the exponent)"
-      } else {
-        "{count} flat parts hold {held} samples, the longest from {from} to {to} "
-          + "(they can fake chaos or hide it)"
-      }
-
-      expect printed.last() == "Warning     {words}"
-      expect exported.contains(
-        "\"flat_part\":\{\"first\":{from},\"last\":{to},\"count\":{count},\"samples\":{held}}"
-      )
-    } else {
-      expect printed.all(line => line.contains("wild")) and not exported.contains("flat_part")
-    }
   })
 }
 
@@ -250,10 +117,8 @@ test "damage outside the range is still refused" with scenarios {
   })
 }
 
-type Margin = Int where 0 <= it <= 30
-
 test "samples outside the range make no difference, however extreme" (
-  length: Length,
+  length: FewSamples,
   before: Margin,
   after: Margin,
   stray: F64,
@@ -268,17 +133,6 @@ test "samples outside the range make no difference, however extreme" (
     result = run_command(arguments, input: signals.as_input(values))
     expect result.exit_code == 0
     expect run_command(arguments, input: signals.as_input(changed)) == result
-  })
-}
-
-// Once the drift is gone, the glitch would be wild and the flat part would slope.
-test "warnings judge the samples before the trend is removed" with scenarios {
-  with_tool(() => {
-    var values = signals.stuck(signals.drifting(signals.henon(400), 0.1), 101, 120)
-    values[299] += 100.0
-    result = run_command("{undemanding} --detrend 1", input: signals.as_input(values))
-    expect warnings_in(result)
-      == ["Warning     samples 101 to 120 are all the same (this can distort the exponent)"]
   })
 }
 
@@ -331,7 +185,7 @@ type FewParts = Int where 2 <= it <= 6
 
 // Some parts are too short, constant or glitched, and sometimes all are refused.
 test "each part's JSON is what it gets when it's run alone" (
-  length: Length,
+  length: FewSamples,
   before: Margin,
   count: FewParts,
   detrend: Degree?,
