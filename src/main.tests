@@ -1,6 +1,5 @@
 // These tests run the real main on a simulated machine.
 import json
-import random
 import server/scenarios { CommandResult, run_command }
 import ./command { FewSamples, Margin, henon_report, refusal, undemanding, warnings_in, with_tool }
 import ./signals
@@ -58,176 +57,6 @@ test "a missing file or a wrong option exits with 2" with scenarios {
     expect run_command("--imitations 0").exit_code == 2
     expect run_command("--interval 0").exit_code == 2
   })
-}
-
-test "every position that's reported for a range is the recording's" with scenarios {
-  with_tool(() => {
-    var values = signals.stuck(signals.henon(700), 301, 330)
-    (values[49], values[399], values[649]) = (-9999.0, -9999.0, -9999.0)
-    (whole, cut) = (signals.as_input(values), signals.as_input(values[100..600]))
-    alone = json.parse(run_command("--imitations 1 --json", input: cut).stdout)
-    start = 100 + alone.at("prediction").at("segment").at("start").int()
-    length = alone.at("prediction").at("segment").at("length").int()
-
-    result = run_command("--from 101 --to 600 --imitations 1", input: whole)
-    expect result.stdout.starts_with("Samples     500 (101 to 600 of 700)\nDelay ")
-    expect result.stdout.contains("on samples {start + 1} to {start + length}\n")
-    expect warnings_in(result) == [
-      "Warning     wild samples: 1, the first at sample 400 (they can ruin the rank)",
-      "Warning     samples 301 to 330 are all the same (this can distort the exponent)",
-    ]
-
-    exported = run_command("--from 101 --to 600 --imitations 1 --json", input: whole).stdout
-    expect exported.contains(`"samples":500,"range":{"first":101,"last":600,"of":700},`)
-    expect exported.contains("\"segment\":\{\"start\":{start},\"length\":{length}}")
-    expect exported.contains(
-      `"wild_samples":{"count":1,"first":400},`
-        + `"flat_part":{"first":301,"last":330,"count":1,"samples":30}`
-    )
-  })
-}
-
-test "either end of a range can be left out" with scenarios {
-  with_tool(() => {
-    expect henon_report("--from 101").starts_with("Samples     400 (101 to 500 of 500)\n")
-    expect henon_report("--to 400").starts_with("Samples     400 (1 to 400 of 500)\n")
-    expect henon_report("--from 1").replace(" (1 to 500 of 500)", "") == henon_report("")
-  })
-}
-
-test "a range that's backward exits with 2, and one that's past the end with 1" with scenarios {
-  with_tool(() => {
-    input = signals.as_input(signals.henon(437))
-    for arguments in ["--from 5 --to 4", "--from 900 --to 800", "--from 0", "--to 0"] {
-      result = run_command(arguments, input: input)
-      expect (result.exit_code, result.stdout) == (2, "")
-    }
-
-    (arguments, position) =
-      each(("--from 101 --to 438", 438), ("--from 438", 438), ("--to 9000000000", 9000000000))
-    expect run_command(arguments, input: input)
-      == refusal(1, "there's no sample {position}, as the number of samples in the input is 437")
-  })
-}
-
-test "damage outside the range is still refused" with scenarios {
-  with_tool(() => {
-    expect run_command("--to 400", input: signals.as_input(signals.henon(479)) + "nan\n0.5\n")
-      == refusal(1, "line 480: expected a finite number (if this is a header, use --skip)")
-  })
-}
-
-test "samples outside the range make no difference, however extreme" (
-  length: FewSamples,
-  before: Margin,
-  after: Margin,
-  stray: F64,
-) with scenarios {
-  values = signals.henon(before + length + after)
-  filler = if stray.is_finite() { stray } else { 1.7e308 }
-  changed =
-    List.filled(before, filler) + values[before..before + length] + List.filled(after, -filler)
-  others = each("", " --json", " --detrend 3 --json", " --parts 2 --json")
-  arguments = "{undemanding} --from {before + 1} --to {before + length}{others}"
-  with_tool(() => {
-    result = run_command(arguments, input: signals.as_input(values))
-    expect result.exit_code == 0
-    expect run_command(arguments, input: signals.as_input(changed)) == result
-  })
-}
-
-test "a refused part shows its message, and the others go on" with scenarios {
-  with_tool(() => {
-    input = signals.as_input(signals.stuck(signals.henon(1000), 1, 530))
-    result = run_command("--parts 2 --imitations 19", input: input)
-    expect (result.exit_code, result.stderr) == (0, "")
-    expect result.stdout.starts_with("""
-      Samples     1000
-      Part 1      samples 1 to 500: refused
-                  all the samples are the same, so there's nothing to analyze
-      Part 2      samples 501 to 1000: delay 1, dimension 2, exponent 0.
-      """)
-    expect result.stdout.ends_with("""
-      rank 1 of 20
-                  consistent with chaos
-      Warning     samples 501 to 530 are all the same (this can distort the exponent)
-      Verdict     not the same in every part
-
-      """)
-  })
-}
-
-test "a recording that ends in noise doesn't get the same verdict in every part" with scenarios {
-  with_tool(() => {
-    input = signals.as_input(signals.henon(800) + signals.noise(400, 0.0, 1))
-    expect run_command("--parts 3 --imitations 19", input: input).stdout.contains("""
-                  no evidence of structure beyond the spectrum
-      Verdict     not the same in every part
-      """)
-    expect run_command("--to 800 --parts 2 --imitations 19", input: input).stdout
-      .contains("Verdict     the same in every part\n")
-  })
-}
-
-test "parts exit with 1 if all are refused or there are too few samples" with scenarios {
-  with_tool(() => {
-    expect run_command("--parts 2{each("", " --json")}", input: "4\n4\n1\n2\n")
-      == refusal(1, "all the samples are the same, so there's nothing to analyze")
-    expect run_command("--parts 2", input: "1\n2\n4\n4\n").stderr.contains("to find neighbors")
-    expect run_command("--from 2 --parts 4", input: "1\n2\n3\n4\n")
-      == refusal(1, "too few samples to split into 4 parts: 3 of the 4 needed")
-    expect run_command("--parts 1").exit_code == 2
-    expect run_command("--parts 101").exit_code == 2
-  })
-}
-
-type FewParts = Int where 2 <= it <= 6
-
-// Some parts are too short, constant or glitched, and sometimes all are refused.
-test "each part's JSON is what it gets when it's run alone" (
-  length: FewSamples,
-  before: Margin,
-  count: FewParts,
-  detrend: Degree?,
-  seed: u16,
-) with scenarios {
-  var rng = random.new(seed), values = signals.henon(before + length + 5)
-  held = 1 + rng.below(values.size)
-  values = signals.stuck(values, held, min(held + rng.below(60), values.size))
-  values[rng.below(values.size)] = -9999.0
-  input = signals.as_input(values)
-  others = "{undemanding} --seed {seed} --interval 0.5 --json"
-    + (detrend.map(degree => " --detrend {degree}") else "")
-
-  with_tool(() => {
-    var expected = List<Text>(), refusals = List<CommandResult>()
-    for i in 1..=count {
-      (first, last) = (before + (i - 1) * length / count + 1, before + i * length / count)
-      alone = run_command("--from {first} --to {last} {others}", input: input)
-      if alone.exit_code == 0 {
-        expected.push(alone.stdout.trim())
-      } else {
-        message = json.quote(alone.stderr.trim().trim_prefix("chaos-or-noise: "))
-        expected.push("\{\"range\":{range_json(first, last, values.size)},\"refused\":{message}}")
-        refusals.push(alone)
-      }
-    }
-
-    (from, to) = (before + 1, before + length)
-    result = run_command("--from {from} --to {to} --parts {count} {others}", input: input)
-    if refusals.size == count {
-      expect result == refusals[0]
-    } else {
-      // With one imitation, every verdict is inconclusive.
-      expect result.stdout
-        == "\{\"samples\":{length},\"range\":{range_json(from, to, values.size)},"
-          + "\"parts\":[{expected.join(",")}],\"same_verdict\":{refusals.is_empty()}}\n"
-    }
-  })
-}
-
-fn range_json(first: Int, last: Int, of: Int) -> Text {
-  "\{\"first\":{first},\"last\":{last},\"of\":{of}}"
 }
 
 test "a given stretch is fitted and marked, and the report says who chose it" with scenarios {

@@ -1,9 +1,14 @@
+import json
+import random
+import server/scenarios { CommandResult, run_command }
 import ./analysis { Analysis }
+import ./command { FewSamples, Margin, refusal, undemanding, with_tool }
 import ./exponent { Stretch }
 import ./export
 import ./findings { Findings, Refusal }
 import ./fixtures
 import ./report
+import ./signals
 
 // The curve is thinned, so the exponent per sample is a tenth of the slope.
 fn fitted(slope: F64, beats_imitations: Bool = true) -> Answer {
@@ -72,4 +77,98 @@ test "equal exponents have no deviation" {
   count = each(2, 3, 100)
   expect comparison_of(List.filled(count, fitted(1.0))).mean_exponent()
     == MeanExponent { mean: 0.1, deviation: 0.0, count }
+}
+
+test "a refused part shows its message, and the others go on" with scenarios {
+  with_tool(() => {
+    input = signals.as_input(signals.stuck(signals.henon(1000), 1, 530))
+    result = run_command("--parts 2 --imitations 19", input: input)
+    expect (result.exit_code, result.stderr) == (0, "")
+    expect result.stdout.starts_with("""
+      Samples     1000
+      Part 1      samples 1 to 500: refused
+                  all the samples are the same, so there's nothing to analyze
+      Part 2      samples 501 to 1000: delay 1, dimension 2, exponent 0.
+      """)
+    expect result.stdout.ends_with("""
+      rank 1 of 20
+                  consistent with chaos
+      Warning     samples 501 to 530 are all the same (this can distort the exponent)
+      Verdict     not the same in every part
+
+      """)
+  })
+}
+
+test "a recording that ends in noise doesn't get the same verdict in every part" with scenarios {
+  with_tool(() => {
+    input = signals.as_input(signals.henon(800) + signals.noise(400, 0.0, 1))
+    expect run_command("--parts 3 --imitations 19", input: input).stdout.contains("""
+                  no evidence of structure beyond the spectrum
+      Verdict     not the same in every part
+      """)
+    expect run_command("--to 800 --parts 2 --imitations 19", input: input).stdout
+      .contains("Verdict     the same in every part\n")
+  })
+}
+
+test "parts exit with 1 if all are refused or there are too few samples" with scenarios {
+  with_tool(() => {
+    expect run_command("--parts 2{each("", " --json")}", input: "4\n4\n1\n2\n")
+      == refusal(1, "all the samples are the same, so there's nothing to analyze")
+    expect run_command("--parts 2", input: "1\n2\n4\n4\n").stderr.contains("to find neighbors")
+    expect run_command("--from 2 --parts 4", input: "1\n2\n3\n4\n")
+      == refusal(1, "too few samples to split into 4 parts: 3 of the 4 needed")
+    expect run_command("--parts 1").exit_code == 2
+    expect run_command("--parts 101").exit_code == 2
+  })
+}
+
+type FewParts = Int where 2 <= it <= 6
+
+// Some parts are too short, constant or glitched, and sometimes all are refused.
+test "each part's JSON is what it gets when it's run alone" (
+  length: FewSamples,
+  before: Margin,
+  count: FewParts,
+  detrend: Degree?,
+  seed: u16,
+) with scenarios {
+  var rng = random.new(seed), values = signals.henon(before + length + 5)
+  held = 1 + rng.below(values.size)
+  values = signals.stuck(values, held, min(held + rng.below(60), values.size))
+  values[rng.below(values.size)] = -9999.0
+  input = signals.as_input(values)
+  others = "{undemanding} --seed {seed} --interval 0.5 --json"
+    + (detrend.map(degree => " --detrend {degree}") else "")
+
+  with_tool(() => {
+    var expected = List<Text>(), refusals = List<CommandResult>()
+    for i in 1..=count {
+      (first, last) = (before + (i - 1) * length / count + 1, before + i * length / count)
+      alone = run_command("--from {first} --to {last} {others}", input: input)
+      if alone.exit_code == 0 {
+        expected.push(alone.stdout.trim())
+      } else {
+        message = json.quote(alone.stderr.trim().trim_prefix("chaos-or-noise: "))
+        expected.push("\{\"range\":{range_json(first, last, values.size)},\"refused\":{message}}")
+        refusals.push(alone)
+      }
+    }
+
+    (from, to) = (before + 1, before + length)
+    result = run_command("--from {from} --to {to} --parts {count} {others}", input: input)
+    if refusals.size == count {
+      expect result == refusals[0]
+    } else {
+      // With one imitation, every verdict is inconclusive.
+      expect result.stdout
+        == "\{\"samples\":{length},\"range\":{range_json(from, to, values.size)},"
+          + "\"parts\":[{expected.join(",")}],\"same_verdict\":{refusals.is_empty()}}\n"
+    }
+  })
+}
+
+fn range_json(first: Int, last: Int, of: Int) -> Text {
+  "\{\"first\":{first},\"last\":{last},\"of\":{of}}"
 }

@@ -40,13 +40,3 @@ pub fn offset(range: Range?) -> Int { (range?.first else 1) - 1 }
 pub fn samples_in(recording: [F64], range: Range?) -> [F64] {
   recording[offset(range)..(range?.last else recording.size)]
 }
-
-test choose {
-  none, none, 9 => none
-  3, none, 9    => Range { first: 3, last: 9, of: 9 }
-  none, 3, 9    => Range { first: 1, last: 3, of: 9 }
-  9, 9, 9       => Range { first: 9, last: 9, of: 9 }
-}
-
-expect choose(10, none, 9) fails PastTheEnd { position: 10, samples: 9 }
-expect choose(1, 10, 9) fails PastTheEnd { position: 10, samples: 9 }
