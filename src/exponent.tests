@@ -1,11 +1,4 @@
-import ./fixtures { curve_of }
-
-const usual = Criteria { earliest: 0, min_length: 4 }
-
-// This climbs by a half at each point, from -6 to the level of unrelated points.
-fn ramp(stride: Int = 1) -> Curve {
-  curve_of(List.filled_by(20, i => min(-6.0 + 0.5 * F64(i), 0.0)), stride)
-}
+import ./fixtures { curve_of, lenient, ramp }
 
 test "the fit starts when it may, and stops short of the plateau" {
   expect estimate(ramp(), Criteria { earliest: 2, min_length: 4 })
@@ -22,7 +15,7 @@ test "lengths and the exponent are in samples, even if the curve is thinned" {
 
 test "the longer of two straight stretches is taken" {
   curve = curve_of([-16.0, -14.0, -12.0, -10.0, -8.0, -7.5, -7.0, -6.5, -6.0, -5.5, -5.0])
-  expect estimate(curve, usual)
+  expect estimate(curve, lenient)
     == :fitted(Stretch { first: 4, last: 10, start_level: -8.0, slope: 0.5 })
 }
 
@@ -34,14 +27,14 @@ test "four points aren't a stretch, whatever length is asked for" {
 test "growth by a power of time, as in diffusion or drift, gives no exponent" {
   power = each(0.5, 1.0, 2.0, 3.0)
   curve = curve_of(List.filled_by(100, i => -16.0 + power * F64(i + 1).ln()))
-  expect estimate(curve, usual) == :withheld(:no_straight_stretch)
+  expect estimate(curve, lenient) == :withheld(:no_straight_stretch)
 }
 
 test "a curve with no exponent says why" {
-  expect estimate(curve_of([]), usual) == :withheld(:curve_too_short)
-  expect estimate(curve_of([-0.2; 9]), usual) == :withheld(:scattered_at_once)
-  expect estimate(curve_of([-5.0; 9]), usual) == :withheld(:no_separation)
-  expect estimate(curve_of([F64.nan(); 9]), usual) is :withheld(_)
+  expect estimate(curve_of([]), lenient) == :withheld(:curve_too_short)
+  expect estimate(curve_of([-0.2; 9]), lenient) == :withheld(:scattered_at_once)
+  expect estimate(curve_of([-5.0; 9]), lenient) == :withheld(:no_separation)
+  expect estimate(curve_of([F64.nan(); 9]), lenient) is :withheld(_)
 }
 
 test "a curve is called too short or too thin only if that could hide a stretch" {
@@ -54,7 +47,7 @@ test "a curve is called too short or too thin only if that could hide a stretch"
   expect estimate(thinned, Criteria { earliest: 0, min_length: 8 }) == :withheld(:scattered_at_once)
 }
 
-fn is_fitted(levels: [F64]) -> Bool { estimate(curve_of(levels), usual) is :fitted(_) }
+fn is_fitted(levels: [F64]) -> Bool { estimate(curve_of(levels), lenient) is :fitted(_) }
 
 // The claim would hold if every exponent were withheld, so each limit is tried from both sides.
 test is_fitted {
@@ -86,72 +79,4 @@ test "steady separation is never denied, however the curve was cut short or thin
   found = estimate(curve_of(levels, stride), Criteria { earliest, min_length })
   expect found is not :withheld(:scattered_at_once | :no_separation | :no_straight_stretch)
   if stride == 1 and points > rise_lasts { expect found is :fitted(_) }
-}
-
-test "a given stretch is taken in place of the longest" {
-  expect estimate_given(Bounds { from: 2, to: 7 }, ramp(), usual)
-    == :fitted(Stretch { first: 2, last: 7, start_level: -5.0, slope: 0.5 })
-}
-
-test "a thinned curve uses the levels that lie within the bounds" {
-  bounds = Bounds { from: each(11, 19, 20), to: each(70, 71, 79) }
-  expect estimate_given(bounds, ramp(stride: 10), usual)
-    == :fitted(Stretch { first: 2, last: 7, start_level: -5.0, slope: 0.5 })
-}
-
-test "a given stretch can end at the curve's last level, and no later" {
-  curve = curve_of([-7.0, -6.0, -5.0, -4.0, -3.0, -2.0], stride: 2)
-  expect estimate_given(Bounds { from: 1, to: 10 }, curve, usual) is :fitted(_)
-  expect estimate_given(
-    Bounds { from: 1, to: each(11, 1_000_000_000) },
-    curve,
-    usual,
-  ) fails PastTheCurve { duration: 10 }
-}
-
-// This curve has a level every 2 samples. It's flat until 20, and then climbs to the plateau.
-fn flaw_between(from: Int, to: Int, earliest: Int, min_length: Int) -> Flaw? {
-  require 1 <= from < to <= 1_000_000_000
-
-  curve = curve_of(List.filled_by(50, i => (-7.5 + 0.25 * F64(i)).clamp(-5.0, 0.0)), stride: 2)
-  found = estimate_given(Bounds { from, to }, curve, Criteria { earliest, min_length }) catch _ {
-    panic("past the curve")
-  }
-
-  match found {
-    :fitted(_) => none
-    :withheld(:given_stretch(flaw)) => flaw
-    :withheld(_) => panic("the reason isn't about the given stretch")
-  }
-}
-
-test flaw_between {
-  // It's the levels that are judged, and not the bounds.
-  19, 51, 20, 30 => none
-  19, 51, 21, 30 => :too_early
-  19, 51, 20, 31 => :too_short
-  20, 49, 1, 1   => :ends_too_soon
-  // Five levels, four and one
-  2, 10, 1, 1    => :rises_too_little
-  1, 9, 1, 1     => :too_few_points
-  2, 3, 1, 1     => :too_few_points
-  // The ends of the climb
-  20, 52, 1, 1   => none
-  20, 54, 1, 1   => :too_near_unrelated
-  18, 52, 1, 1   => :not_straight
-}
-
-test "bounds that fall between two levels give no exponent" {
-  expect estimate_given(Bounds { from: 21, to: 29 }, ramp(stride: 10), usual)
-    == :withheld(:given_stretch(:too_few_points))
-}
-
-test "no choice of stretch gives an exponent for growth by a power of time" {
-  power = each(0.5, 1.0, 2.0, 3.0)
-  curve = curve_of(List.filled_by(100, i => -16.0 + power * F64(i + 1).ln()))
-  for to in 2..100 {
-    for from in 1..to {
-      expect estimate_given(Bounds { from, to }, curve, usual) is :withheld(_)
-    }
-  }
 }

@@ -56,3 +56,11 @@ pub fn ranking_among(take errors: List<F64>) -> Ranking {
 pub fn curve_of(levels: [F64], stride: Int = 1) -> Curve {
   Curve { stride, levels: copy levels, unrelated_level: 0.0 }
 }
+
+// This climbs by a half at each point, from -6 to the level of unrelated points.
+pub fn ramp(stride: Int = 1) -> Curve {
+  curve_of(List.filled_by(20, i => min(-6.0 + 0.5 * F64(i), 0.0)), stride)
+}
+
+// These let a stretch start at once, and last just five points.
+pub const lenient = Criteria { earliest: 0, min_length: 4 }
