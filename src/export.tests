@@ -1,3 +1,5 @@
+import server/scenarios
+import ./command { henon_report, with_tool }
 import ./fixtures
 
 test "every field is exported, and times are in samples even if the curve is thinned" {
@@ -51,4 +53,22 @@ test "a reason is exported by its name alone" {
 
   found = fixtures.thinned_analysis(:withheld(reason))
   expect text(Findings { analysis: found }, none).contains("\"no_exponent_because\":\"{name}\",")
+}
+
+test "JSON has the exponent and every imitation's error" with scenarios {
+  with_tool(() => {
+    found = json.parse(henon_report("--json --interval 0.5", imitations: 3))
+    expect found.at("verdict").text() == "too_few_imitations"
+    expect found.at("exponent").at("per_time_unit").float().is_near(2.0 * 0.419, 0.08)
+    expect found.at("divergence").item(7).at("elapsed").int() == 7
+    expect found.at("prediction").at("imitation_errors").decode<List<F64>>().size == 3
+  })
+}
+
+test "JSON has a reason in place of an exponent that's withheld" with scenarios {
+  with_tool(() => {
+    output = henon_report("--json --min-stretch 20")
+    expect output.contains(`"no_exponent_because":"no_straight_stretch"`)
+    expect not output.contains(`"exponent"`)
+  })
 }

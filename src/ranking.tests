@@ -1,3 +1,5 @@
+import server/scenarios
+import ./command { henon_report, with_tool }
 import ./signals
 
 fn ranking_for(samples: [F64], count: Int, seed: Int = 1) -> Ranking {
@@ -50,4 +52,13 @@ test "a refusal counts the samples that the segment leaves out" {
   }
 
   panic("it wasn't refused")
+}
+
+test "the rank is among the requested imitations, and a run can be repeated" with scenarios {
+  with_tool(() => {
+    first = henon_report("--seed 5 --horizon 2", imitations: 7)
+    expect first.contains("Rank        1 of 8 (the signal and 7 imitations, seed 5), p = 0.125\n")
+    expect first.contains("2 samples ahead")
+    expect henon_report("--seed 5 --horizon 2", imitations: 7) == first
+  })
 }
