@@ -14,8 +14,9 @@ pub data Curve {
   unrelated_level: F64,  // Points that have nothing to do with each other are this far apart.
 }
 
-// The number of samples after which the last level is reached.
-pub fn Curve.duration(self) -> Int { (@levels.size - 1) * @stride }
+// The number of samples after which the level at this position is reached.
+pub fn Curve.time_at(self, position: Int) -> Int { position * @stride }
+pub fn Curve.duration(self) -> Int { @time_at(@levels.size - 1) }
 
 const max_intervals = 400
 

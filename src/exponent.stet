@@ -68,6 +68,10 @@ pub fn Stretch.level_at(self, position: Int) -> F64 {
   @start_level + @slope * F64(position - @first)
 }
 
+// These are in samples.
+pub fn Stretch.start_time(self, curve: Curve) -> Int { curve.time_at(@first) }
+pub fn Stretch.end_time(self, curve: Curve) -> Int { curve.time_at(@last) }
+
 pub fn Stretch.rise(self) -> F64 { @slope * F64(@last - @first) }
 pub fn Stretch.exponent_per_sample(self, curve: Curve) -> F64 { @slope / F64(curve.stride) }
 

@@ -142,7 +142,7 @@ fn Export.new(findings: Findings, interval: F64?) -> Export {
     },
     min_stretch: measured.criteria.min_length,
     divergence: List.filled_by(curve.levels.size, i => Level {
-      elapsed: i * curve.stride,
+      elapsed: curve.time_at(i),
       level: curve.levels[i],
     }),
     unrelated_level: curve.unrelated_level,
@@ -165,8 +165,8 @@ fn exponent_of(stretch: Stretch, measured: Separation, interval: F64?) -> Expone
   Exponent {
     per_sample,
     per_time_unit: interval.map(time => per_sample / time),
-    from: stretch.first * measured.curve.stride,
-    to: stretch.last * measured.curve.stride,
+    from: stretch.start_time(measured.curve),
+    to: stretch.end_time(measured.curve),
     given: if measured.is_stretch_given { true } else { none },
   }
 }

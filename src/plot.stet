@@ -25,7 +25,7 @@ pub fn draw(curve: Curve, estimate: Estimate) -> Text {
     out.add("{label.pad_start(6)} |{row.utf8_lossy().trim_end()}\n")
   }
 
-  end = (last * curve.stride).with_noun("sample", "samples")
+  end = curve.time_at(last).with_noun("sample", "samples")
   out + "       +{"-".repeat(width)}\n        0{end.pad_start(width - 1)}\n"
 }
 

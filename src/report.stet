@@ -3,7 +3,7 @@ import printf
 import ./analysis { Analysis }
 import ./delay
 import ./dimension
-import ./exponent { Criteria }
+import ./exponent { Criteria, Stretch }
 import ./findings { Findings }
 import ./imitations { Segment }
 import ./parts { Comparison, MeanExponent, Part }
@@ -57,9 +57,11 @@ fn part_entries(label: Str, part: Part) -> Text {
 }
 
 fn summary(found: Analysis) -> Text {
-  rate = found.separation.exponent_per_sample()
-      .map(per_sample => "exponent {three_digits(per_sample)}")
-    else "no exponent"
+  rate = match found.separation.exponent_per_sample() {
+    some(per_sample) => "exponent {three_digits(per_sample)}"
+    none => "no exponent"
+  }
+
   chosen = found.reconstruction
   "delay {chosen.delay.samples}, dimension {chosen.dimension.coordinates}, {rate}, "
     + "rank {found.ranking.rank} of {found.ranking.places()}"
@@ -133,43 +135,45 @@ fn dimension_lines(choice: dimension.Choice) -> List<Text> {
 
 fn exponent_lines(measured: Separation, interval: F64?) -> List<Text> {
   match measured.estimate {
-    :withheld(reason) => [
-      match reason {
-        :neighbors_return(within) =>
-          "none, as neighbors separate but come back together within {samples(within)}"
-        :given_stretch(_) => "none, as the given stretch isn't a long enough, straight rise"
-        else => "none, as no straight, rising stretch lasts {samples(measured.criteria.min_length)} or more"
-      },
-      "({withholding_reason(reason, measured.criteria)})",
-    ]
-    :fitted(stretch) => {
-      rate = stretch.exponent_per_sample(measured.curve)
-      var rates = "{three_digits(rate)} per sample"
-      if interval is some(time) {
-        rates.add(", or {three_digits(rate / time)} per unit of time")
-      }
-
-      stride = measured.curve.stride
-      basis = if measured.is_stretch_given { " (given)" } else { "" }
-      [
-        rates,
-        "straight from {stretch.first * stride} to {stretch.last * stride} samples{basis}, "
-          + "where distances grow {stretch.rise().exp().to_fixed(1)} times",
-      ]
-    }
+    :fitted(stretch) => fitted_lines(stretch, measured, interval)
+    :withheld(reason) => withheld_lines(reason, measured.criteria)
   }
 }
 
-fn withholding_reason(reason: exponent.Reason, criteria: Criteria) -> Text {
-  match reason {
-    :curve_too_short => "neighbors weren't followed for long enough: see --steps"
-    :curve_too_thin => "the curve was thinned too much to show a short stretch: lower --steps"
-    :scattered_at_once => "neighbors scatter at once, as they do in noise"
-    :no_separation => "neighbors hardly separate, as in regular motion"
-    :no_straight_stretch => "neighbors separate, but not for long at a steady rate"
-    :neighbors_return(_) => "as in a modulated wave"
-    :given_stretch(flaw) => flaw_reason(flaw, criteria)
+fn fitted_lines(stretch: Stretch, measured: Separation, interval: F64?) -> List<Text> {
+  rate = stretch.exponent_per_sample(measured.curve)
+  var rates = "{three_digits(rate)} per sample"
+  if interval is some(time) {
+    rates.add(", or {three_digits(rate / time)} per unit of time")
   }
+
+  (start, end) = (stretch.start_time(measured.curve), stretch.end_time(measured.curve))
+  basis = if measured.is_stretch_given { " (given)" } else { "" }
+  [
+    rates,
+    "straight from {start} to {end} samples{basis}, "
+      + "where distances grow {stretch.rise().exp().to_fixed(1)} times",
+  ]
+}
+
+fn withheld_lines(reason: exponent.Reason, criteria: Criteria) -> List<Text> {
+  no_stretch = "no straight, rising stretch lasts {samples(criteria.min_length)} or more"
+  (finding, cause): (Text, Text) = match reason {
+    :curve_too_short => (no_stretch, "neighbors weren't followed for long enough: see --steps")
+    :curve_too_thin =>
+      (no_stretch, "the curve was thinned too much to show a short stretch: lower --steps")
+    :scattered_at_once => (no_stretch, "neighbors scatter at once, as they do in noise")
+    :no_separation => (no_stretch, "neighbors hardly separate, as in regular motion")
+    :no_straight_stretch => (no_stretch, "neighbors separate, but not for long at a steady rate")
+    :neighbors_return(within) => (
+      "neighbors separate but come back together within {samples(within)}",
+      "as in a modulated wave",
+    )
+    :given_stretch(flaw) =>
+      ("the given stretch isn't a long enough, straight rise", flaw_reason(flaw, criteria))
+  }
+
+  ["none, as {finding}", "({cause})"]
 }
 
 fn flaw_reason(flaw: exponent.Flaw, criteria: Criteria) -> Text {

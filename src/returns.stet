@@ -34,7 +34,7 @@ pub fn check(signal: Series, embedding: Embedding, reported: Curve, stretch: Str
   }
 
   curves = curves_to_check(signal, embedding, reported)
-  if neighbors_return(curves, stretch.first * reported.stride, signal.fifth()) {
+  if neighbors_return(curves, stretch.start_time(reported), signal.fifth()) {
     :withheld(:neighbors_return(curves[0].duration()))
   } else {
     :fitted(stretch)
@@ -64,7 +64,7 @@ fn return_between(higher: Curve, lower: Curve, start: Int, end: Int) -> Bool {
 
   for later, level in lower.levels {
     for earlier, earlier_level in higher.levels {
-      is_in_order = start <= earlier * higher.stride < later * lower.stride <= end
+      is_in_order = start <= higher.time_at(earlier) < lower.time_at(later) <= end
       if is_in_order and earlier_level - level > max_fall { return true }
     }
   }
