@@ -18,6 +18,10 @@ pub data Curve {
 pub fn Curve.time_at(self, position: Int) -> Int { position * @stride }
 pub fn Curve.duration(self) -> Int { @time_at(@levels.size - 1) }
 
+// The positions of the first level at or after a time, and of the last at or before it.
+pub fn Curve.first_from(self, time: Int) -> Int { time.ceil_div(@stride) }
+pub fn Curve.last_until(self, time: Int) -> Int { time / @stride }
+
 const max_intervals = 400
 
 // Follows the pairs for up to `follow_for` samples. The same pairs make up every level, so that the

@@ -46,7 +46,7 @@ pub type Reason =
   | neighbors_return(within: Int)  // They were followed for this many samples.
   | given_stretch(Flaw)
 
-// The condition that a given stretch breaks.
+// The condition that a stretch breaks.
 pub type Flaw =
   | too_early
   | too_few_points
@@ -106,16 +106,14 @@ pub fn estimate(curve: Curve, criteria: Criteria) -> Estimate {
 
   claim if result is :fitted(stretch) { is_long_and_straight(stretch, curve, criteria) }
 
-  start = criteria.earliest.ceil_div(curve.stride)
-  shortest = max(criteria.min_length.ceil_div(curve.stride), min_points - 1)
-  end = curve.levels.size - 1
-  if start + shortest > end or not rules_out_power_law(start, end) {
-    return :withheld(:curve_too_short)
-  }
+  // If all the usable levels together break a condition on timing, so does any stretch of them.
+  (start, end) = (curve.first_from(criteria.earliest), curve.levels.size - 1)
+  if timing_flaw(start, end, curve, criteria) is not none { return :withheld(:curve_too_short) }
 
-  for length in reverse shortest..curve.levels.size - start {
+  for length in reverse 0..curve.levels.size - start {
     for first in start..curve.levels.size - length {
-      if not rules_out_power_law(first, first + length) { break }
+      // A later stretch of the same length would have a flaw too.
+      if timing_flaw(first, first + length, curve, criteria) is not none { break }
       stretch = fit(curve.levels[first..=first + length], first)
       if shape_flaw(stretch, curve) is none { return :fitted(stretch) }
     }
@@ -142,9 +140,8 @@ pub fn estimate_given(bounds: Bounds, curve: Curve, criteria: Criteria) -> Estim
 
   if bounds.to > curve.duration() { fail PastTheCurve { duration: curve.duration() } }
 
-  first = bounds.from.ceil_div(curve.stride)
-  last = bounds.to / curve.stride
-  if timing_flaw(first, last, curve.stride, criteria) is some(flaw) {
+  (first, last) = (curve.first_from(bounds.from), curve.last_until(bounds.to))
+  if timing_flaw(first, last, curve, criteria) is some(flaw) {
     return :withheld(:given_stretch(flaw))
   }
 
@@ -152,9 +149,6 @@ pub fn estimate_given(bounds: Bounds, curve: Curve, criteria: Criteria) -> Estim
   if shape_flaw(stretch, curve) is some(flaw) { return :withheld(:given_stretch(flaw)) }
   :fitted(stretch)
 }
-
-// Unless the elapsed time grows 2.5 times along a stretch, even a power of time can look straight.
-fn rules_out_power_law(first: Int, last: Int) -> Bool { 2 * last >= 5 * first }
 
 // This is given only the stretch's own levels, so that the others can't affect it. They start at
 // position `first` of the curve.
@@ -175,15 +169,20 @@ fn fit(levels: [F64], first: Int) -> Stretch {
   Stretch { first, last, start_level: sum / F64(last - first + 1) - slope * middle, slope }
 }
 
+// These are the conditions on any stretch's place and length, whether it's searched for or given.
 // On a thinned curve, `last` is below `first` if no level lies within the bounds.
-fn timing_flaw(first: Int, last: Int, stride: Int, criteria: Criteria) -> Flaw? {
-  if first * stride < criteria.earliest { return :too_early }
+fn timing_flaw(first: Int, last: Int, curve: Curve, criteria: Criteria) -> Flaw? {
+  (start, end) = (curve.time_at(first), curve.time_at(last))
+  if start < criteria.earliest { return :too_early }
   if last - first + 1 < min_points { return :too_few_points }
-  if (last - first) * stride < criteria.min_length { return :too_short }
-  if not rules_out_power_law(first, last) { return :ends_too_soon }
+  if end - start < criteria.min_length { return :too_short }
+
+  // Unless the time grows 2.5 times along a stretch, even a power of time can look straight.
+  if 2 * last < 5 * first { return :ends_too_soon }
   none
 }
 
+// These are the conditions on its levels and their line.
 fn shape_flaw(stretch: Stretch, curve: Curve) -> Flaw? {
   if not (stretch.rise() >= min_rise) { return :rises_too_little }
 
