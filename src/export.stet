@@ -10,7 +10,7 @@ import ./ranges { Range }
 import ./separation { Separation }
 import ./trend { Trend }
 import ./verdict { Verdict }
-import ./warnings { FlatPart, WildSamples }
+import ./warnings { WildSamples }
 
 data Export is Json {
   verdict: Verdict,
@@ -32,6 +32,9 @@ data Export is Json {
 
 data Exponent { per_sample: F64, per_time_unit: F64?, from: Int, to: Int, given: Bool? }
 data Level { elapsed: Int, level: F64 }
+
+// `first` and `last` are those of the longest of `count` flat parts, which hold `samples` in all.
+data FlatPart { first: Int, last: Int, count: Int, samples: Int }
 
 data Prediction {
   rank: Int,
@@ -108,7 +111,15 @@ fn Export.new(findings: Findings, interval: F64?) -> Export {
   }
 
   claim result.wild_samples == findings.warned.wild_samples
-    and result.flat_part == findings.warned.flat_part
+  claim if findings.warned.flat_parts is some(flat) {
+    result.flat_part is some(exported)
+      and exported.first == flat.longest.first
+      and exported.last == flat.longest.last
+      and exported.count == flat.count
+      and exported.samples == flat.samples
+  } else {
+    result.flat_part is none
+  }
 
   // A reader finds the fitted stretch by looking up `from` and `to` in the exported curve.
   claim if made.separation.estimate is :fitted(stretch)
@@ -156,7 +167,12 @@ fn Export.new(findings: Findings, interval: F64?) -> Export {
       segment: findings.segment(),
     },
     wild_samples: findings.warned.wild_samples,
-    flat_part: findings.warned.flat_part,
+    flat_part: findings.warned.flat_parts.map(flat => FlatPart {
+      first: flat.longest.first,
+      last: flat.longest.last,
+      count: flat.count,
+      samples: flat.samples,
+    }),
   }
 }
 

@@ -230,8 +230,8 @@ fn warning_entries(warned: Warnings) -> Text {
     )
   }
 
-  if warned.flat_part is some(flat) {
-    place = "{flat.first} to {flat.last}"
+  if warned.flat_parts is some(flat) {
+    place = "{flat.longest.first} to {flat.longest.last}"
     lines.push(
       if flat.count == 1 {
         "samples {place} are all the same (this can distort the exponent)"

@@ -2,11 +2,18 @@
 // they're only reported. Samples are numbered from 1.
 import big { Integer }
 
-pub data Warnings { wild_samples: WildSamples? = none, flat_part: FlatPart? = none }
+part proofs/warnings
+
+pub data Warnings { wild_samples: WildSamples? = none, flat_parts: FlatParts? = none }
 pub data WildSamples { count: Int, first: Int }
 
-// `first` and `last` are those of the longest of `count` flat parts, which hold `samples` in all.
-pub data FlatPart { first: Int, last: Int, count: Int, samples: Int }
+// There are `count` flat parts, which hold `samples` in all. `longest` is the earliest, in a tie.
+pub data FlatParts { count: Int, samples: Int, longest: Run }
+
+// The samples from `first` to `last`, including both, are equal.
+pub data Run { first: Int, last: Int }
+
+fn Run.length(self) -> Int { @last - @first + 1 }
 
 // A sample is wild if it's outside the range of most samples by more than this many widths.
 const wild_widths = 5
@@ -18,15 +25,15 @@ pub fn find(samples: [F64]) -> Warnings {
   require not samples.is_empty()
 
   // There's a warning just if a twentieth of the samples are stuck, however they're spread out.
-  claim (result.flat_part is not none) == (20 * count_stuck(samples, samples.size) >= samples.size)
-  claim if result.flat_part is some(flat) {
-    is_first_longest_run(samples, flat.first - 1, flat.last)
-      and flat.last - flat.first + 1 >= 20
+  claim (result.flat_parts is not none) == (20 * count_stuck(samples, samples.size) >= samples.size)
+  claim if result.flat_parts is some(flat) {
+    is_first_longest_run(samples, flat.longest.first - 1, flat.longest.last, samples.size)
+      and flat.longest.last - flat.longest.first + 1 >= 20
       and flat.count == count_flat_starts(samples, samples.size)
       and flat.samples == count_stuck(samples, samples.size)
   }
 
-  Warnings { wild_samples: wild_samples(samples), flat_part: flat_part(samples) }
+  Warnings { wild_samples: wild_samples(samples), flat_parts: flat_parts(samples) }
 }
 
 // Renumbers the warnings for a recording that has `offset` more samples before the judged ones.
@@ -39,22 +46,21 @@ pub fn Warnings.moved_by(self, offset: Int) -> Warnings {
     result.wild_samples is none
   }
 
-  claim if @flat_part is some(flat) {
-    result.flat_part is some(moved)
-      and moved.first - flat.first == offset
-      and moved.last - flat.last == offset
+  claim if @flat_parts is some(flat) {
+    result.flat_parts is some(moved)
+      and moved.longest.first - flat.longest.first == offset
+      and moved.longest.last - flat.longest.last == offset
       and moved.count == flat.count
       and moved.samples == flat.samples
   } else {
-    result.flat_part is none
+    result.flat_parts is none
   }
 
   Warnings {
     wild_samples: @wild_samples.map(wild => WildSamples { ..wild, first: wild.first + offset }),
-    flat_part: @flat_part.map(flat => FlatPart {
+    flat_parts: @flat_parts.map(flat => FlatParts {
       ..flat,
-      first: flat.first + offset,
-      last: flat.last + offset,
+      longest: Run { first: flat.longest.first + offset, last: flat.longest.last + offset },
     }),
   }
 }
@@ -81,61 +87,44 @@ fn exact(sample: F64) -> Integer {
   Integer.from_int(10).pow(power + 400).mul_int(digits)
 }
 
-fn flat_part(samples: [F64]) -> FlatPart? {
-  (count, held) = flat_totals(samples)
-  if held < samples.size.ceil_div(20) { return none }
+fn flat_parts(samples: [F64]) -> FlatParts? {
+  require not samples.is_empty()
 
-  (start, end) = longest_run(samples)
-  FlatPart { first: start + 1, last: end, count, samples: held }
-}
-
-// Returns how many flat parts there are, and how many samples they hold.
-fn flat_totals(samples: [F64]) -> (Int, Int) {
-  claim result.0 == count_flat_starts(samples, samples.size)
-  claim result.1 == count_stuck(samples, samples.size)
-
-  var count = 0, held = 0, start = 0
+  var count = 0, held = 0, longest = Run { first: 1, last: 1 }, start = 0
   while start < samples.size {
     invariant start == samples.size or starts_run(samples, start)
 
-    // The totals are right for the runs so far, and the lemma below adds one whole run.
+    // These are right for the runs so far, and the lemma adds one whole run to the totals.
     invariant count == count_flat_starts(samples, start) and held == count_stuck(samples, start)
+    invariant is_first_longest_run(samples, longest.first - 1, longest.last, start)
+    invariant longest.first <= start + 1
 
-    var end = start + 1
-    while end < samples.size and samples[end] == samples[end - 1] { end += 1 }
-
-    proof counts_along_run(samples, start, end, end)
-    if end - start >= min_flat_samples { (count, held) = (count + 1, held + end - start) }
-    start = end
+    run = run_from(samples, start)
+    proof counts_along_run(samples, start, run.last, run.last)
+    if run.length() >= min_flat_samples { (count, held) = (count + 1, held + run.length()) }
+    if run.length() > longest.length() { longest = run }
+    start = run.last
   }
 
-  (count, held)
+  if held < samples.size.ceil_div(20) { return none }
+  FlatParts { count, samples: held, longest }
 }
 
-// Returns the range of its indexes.
-fn longest_run(samples: [F64]) -> (Int, Int) {
-  require not samples.is_empty()
-
-  claim is_first_longest_run(samples, result.0, result.1)
-
-  var best_start = 0, best_end = 1, start = 0
-  for at in 1..samples.size {
-    invariant is_run(samples, start, at) and (start == 0 or samples[start] != samples[start - 1])
-
-    if samples[at] != samples[at - 1] { start = at }
-    if at + 1 - start > best_end - best_start { (best_start, best_end) = (start, at + 1) }
-  }
-
-  (best_start, best_end)
+// Returns the whole run that begins at this index.
+fn run_from(samples: [F64], start: Int) -> Run {
+  var end = start + 1
+  while end < samples.size and samples[end] == samples[end - 1] { end += 1 }
+  Run { first: start + 1, last: end }
 }
 
 spec fn is_run(samples: [F64], start: Int, end: Int) -> Bool {
   0 <= start < end <= samples.size and every i in start + 1..end { samples[i] == samples[i - 1] }
 }
 
-spec fn is_first_longest_run(samples: [F64], start: Int, end: Int) -> Bool {
+// No run among the first `reached` samples is longer than this one, or as long and earlier.
+spec fn is_first_longest_run(samples: [F64], start: Int, end: Int, reached: Int) -> Bool {
   is_run(samples, start, end) and every from: Int, to: Int {
-    if is_run(samples, from, to) {
+    if is_run(samples, from, to) and to <= reached {
       to - from < end - start or (to - from == end - start and start <= from)
     }
   }
@@ -156,21 +145,4 @@ spec fn starts_run(samples: [F64], at: Int) -> Bool {
 
 spec fn count_flat_starts(samples: [F64], end: Int) -> Int {
   range_list(0, end).count(at => starts_run(samples, at) and is_run(samples, at, at + 20))
-}
-
-// A whole run's samples are either all stuck or none are, and only its first starts a flat part.
-proof fn counts_along_run(samples: [F64], start: Int, end: Int, reached: Int) {
-  require is_run(samples, start, end), start <= reached <= end
-  require starts_run(samples, start), end == samples.size or starts_run(samples, end)
-  claim count_stuck(samples, reached)
-    == count_stuck(samples, start) + (if end - start >= 20 { reached - start } else { 0 })
-  claim count_flat_starts(samples, reached)
-    == count_flat_starts(samples, start) + Int(end - start >= 20 and reached > start)
-
-  if reached > start {
-    counts_along_run(samples, start, end, reached - 1)
-    prove if end - start >= 20 {
-      is_run(samples, min(reached - 1, end - 20), min(reached - 1, end - 20) + 20)
-    }
-  }
 }

@@ -75,31 +75,31 @@ test "a sample is called wild just if it's far outside the range, in any unit" (
 }
 
 // The series ends with a run of zeros, which have both signs.
-fn flat_among(length: Size, run: Size) -> FlatPart? {
-  flat_part(List.filled_by(length, at => F64(max(length - run - at, 0)) * [1.0, -1.0][at % 2]))
+fn flat_among(length: Size, run: Size) -> FlatParts? {
+  flat_parts(List.filled_by(length, at => F64(max(length - run - at, 0)) * [1.0, -1.0][at % 2]))
 }
 
 test flat_among {
   200, 19  => none
-  200, 20  => FlatPart { first: 181, last: 200, count: 1, samples: 20 }
+  200, 20  => FlatParts { count: 1, samples: 20, longest: Run { first: 181, last: 200 } }
   1000, 49 => none
-  1000, 50 => FlatPart { first: 951, last: 1000, count: 1, samples: 50 }
+  1000, 50 => FlatParts { count: 1, samples: 50, longest: Run { first: 951, last: 1000 } }
   1001, 50 => none
 }
 
 // The runs come first, each right after the one before, and the other samples all differ.
-fn flat_in_runs(length: Size, runs: [Size]) -> FlatPart? {
+fn flat_in_runs(length: Size, runs: [Size]) -> FlatParts? {
   var samples = List<F64>()
   for at, run in runs { samples.grow_by(run, F64(at)) }
   while samples.size < length { samples.push(F64(samples.size)) }
-  flat_part(samples)
+  flat_parts(samples)
 }
 
 test flat_in_runs {
-  1000, [20, 30]         => FlatPart { first: 21, last: 50, count: 2, samples: 50 }
+  1000, [20, 30]         => FlatParts { count: 2, samples: 50, longest: Run { first: 21, last: 50 } }
   1001, [20, 30]         => none
   1000, [19, 30, 19]     => none
-  1000, [20, 25, 19, 25] => FlatPart { first: 21, last: 45, count: 3, samples: 70 }
+  1000, [20, 25, 19, 25] => FlatParts { count: 3, samples: 70, longest: Run { first: 21, last: 45 } }
   57, [19, 19, 19]       => none
 }
 
