@@ -94,8 +94,10 @@ fn flat_parts(samples: [F64]) -> FlatParts? {
   while start < samples.size {
     invariant start == samples.size or starts_run(samples, start)
 
-    // These are right for the runs so far, and the lemma adds one whole run to the totals.
+    // The totals are right for the runs so far, and the lemma adds one whole run.
     invariant count == count_flat_starts(samples, start) and held == count_stuck(samples, start)
+
+    // So is the longest, and a later run that only ties with it doesn't replace it.
     invariant is_first_longest_run(samples, longest.first - 1, longest.last, start)
     invariant longest.first <= start + 1
 
